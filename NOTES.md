@@ -1,0 +1,30 @@
+# Notes
+
+## Open questions about the spec
+- **May a confined join leave its root and come back,** as `../www/a` does under `/srv/www`? It
+  climbs above the root on the way, so it's refused.
+- **May a confined join be given an absolute path that lies beneath the root?** It's refused, like
+  any path that has a root or a drive of its own. A caller who wants it can ask for the route first.
+- **Do Windows names match whatever their case?** Not in a route. Joining has to give exactly the
+  cleaned target, so the route from `C:\Src` to `C:\src\a` is `..\src\a`. Drives and shares do
+  match, since cleaning gives their ASCII letters one case.
+- **What about Windows device paths,** which begin with `\\?\`, `\\.\` or `\??\`? The spec names only
+  roots, drives and shares, and Windows reads these by other rules, so they're refused.
+- **Can one call mix styles?** No, its paths share one. The Windows style reads both kinds of slash.
+
+## Rules that must always hold
+1. A cleaned path leads to the same place as the path that I gave, from the same root.
+2. Cleaning a clean path changes nothing.
+3. Joining a base to the route computed from it gives the cleaned target.
+4. Paths on different drives or shares have no route.
+5. A confined join never gives me a path outside its root, and one that climbs above it is refused.
+6. A confined join of ordinary names that stays beneath its root is never refused.
+
+## Other rules
+- The empty path is the current folder, `.`, even as the root of a confined join.
+- In the POSIX style, `//a` is `/a`, and a backslash is part of a name.
+- Only an ASCII letter can be a drive, so `1:` is a name.
+- Separators may be doubled between a server and its share, but `\\\server\share` is refused, and
+  so is a server or a share that's called `.` or `..`.
+- A confined join only judges the names that are left after cleaning, so `nul\..\a` is allowed. It
+  trusts the names in its root.
