@@ -1,0 +1,29 @@
+// A path that has been taken apart and simplified.
+import ./roots { Root, Style, split_root }
+
+// Each step is a name or "..". Any ".." comes before the names, and an anchored path has none.
+pub data CleanPath { root: Root, steps: List<Text> }
+
+pub fn CleanPath.parse(text: Str, style: Style) -> CleanPath {
+  (root, rest) = split_root(text, style)
+  var path = CleanPath { root, steps: [] }
+  for part in rest.split(style.separator) { path.take_step(part) }
+  path
+}
+
+// Follows one of the parts between a path's separators.
+fn CleanPath.take_step(edit self, part: Str) {
+  if part == "" or part == "." { return }
+  if part != ".." {
+    @steps.push(part)
+  } else if @steps.last() is some(last) and last != ".." {
+    _ = @steps.pop()
+  } else if not @root.is_anchored {  // The top folder is its own parent.
+    @steps.push(part)
+  }
+}
+
+pub fn CleanPath.written(self, style: Style) -> Text {
+  text = @root.written(style) + @steps.join("{Char(style.separator)}")
+  if text.is_empty() { "." } else { text }
+}
