@@ -5,7 +5,8 @@ import ./roots { Root, Style, split_root }
 pub data CleanPath { root: Root, steps: List<Text> }
 
 pub fn CleanPath.parse(text: Str, style: Style) -> CleanPath {
-  (root, rest) = split_root(text, style)
+  uniform: Text = if style == :windows { text.replace("/", `\`) } else { text }
+  (root, rest) = split_root(uniform, style)
   var path = CleanPath { root, steps: [] }
   for part in rest.split(style.separator) { path.take_step(part) }
   path
@@ -24,6 +25,5 @@ fn CleanPath.take_step(edit self, part: Str) {
 }
 
 pub fn CleanPath.written(self, style: Style) -> Text {
-  text = @root.written(style) + @steps.join("{Char(style.separator)}")
-  if text.is_empty() { "." } else { text }
+  @root.written_before(@steps.join("{Char(style.separator)}"), style)
 }

@@ -8,8 +8,16 @@ must not panic
 import ./clean_path { CleanPath }
 import ./roots
 
+// How a path is written. A :posix path has slashes. A :windows path has either kind of slash, and
+// may begin with a drive or a network share.
 pub type Style = roots.Style
 
+// Why the start of a Windows path can't be read: :incomplete_share or :device_path.
+pub type BadRoot = roots.BadRoot
+
 // Returns the path without doubled or trailing separators, "." steps, or any ".." that can be
-// resolved. A path with nothing left is ".".
-pub fn clean(path: Str, style: Style) -> Text { CleanPath.parse(path, style).written(style) }
+// resolved. A path with nothing left is ".". A Windows path gets backslashes, its drive in upper
+// case, and its server and share in lower case.
+pub fn clean(path: Str, style: Style) -> Text fails BadRoot {
+  CleanPath.parse(path, style).written(style)
+}

@@ -14,7 +14,41 @@ test clean {
   `C:\a\..\b`, :posix       => `C:\a\..\b`
 }
 
+test clean {
+  "", :windows                 => "."
+  `a/b\\c/.\`, :windows        => `a\b\c`
+  `..\a\..\..`, :windows       => `..\..`
+  `/a\..\..`, :windows         => `\`
+  "c:", :windows               => "C:"
+  `c:a\..`, :windows           => "C:"
+  `C:a\..\..\B`, :windows      => `C:..\B`
+  "c://a/../../Src/", :windows => `C:\Src`
+  `1:\..\a`, :windows          => "a"
+}
+
+test "a share is part of the root" {
+  expect clean("//Server/Share", :windows) == `\\server\share\`
+  expect clean(`\\server\\share\\a\..\..\..\B\`, :windows) == `\\server\share\B`
+}
+
+test "cleaning never turns a name into a root" {
+  expect clean(`a\..\c:\b`, :windows) == `.\c:\b`
+  expect clean("./c:b", :windows) == `.\c:b`
+  expect clean(`\a\..\??\C:\b`, :windows) == `\.\??\C:\b`
+  expect clean(`\.\\server\share`, :windows) == `\server\share`
+}
+
+test "a network path needs a server and a share" {
+  path = each(`\\`, "//server", `\\server\\`, `\\\server\share`, `\\server\..\a`, `\\..\a`, "//a/.")
+  expect clean(path, :windows) fails :incomplete_share
+}
+
+test "a device path is refused" {
+  path = each(`\\?\C:\a`, `\\?\UNC\server\share`, "//./COM1", `\\.`, `\??\C:\a`)
+  expect clean(path, :windows) fails :device_path
+}
+
 test "cleaning any text twice is the same as cleaning it once" (text: Text, style: Style) {
-  once = clean(text, style)
+  once = clean(text, style) catch _ { return }
   expect clean(once, style) == once
 }

@@ -3,16 +3,80 @@
 // How a path is written.
 pub table Style | separator: Ascii {
   posix         | '/'
+  windows       | '\\'
 }
 
-// A path that's anchored starts at the top, and any other starts in the current folder.
-pub data Root { is_anchored: Bool }
+// Windows ignores the case of these, so a drive is kept in upper case and a share in lower case.
+pub type Volume = unnamed | drive(DriveLetter) | share(Text, Text)
+type DriveLetter = u8 where 'A' <= it <= 'Z'
 
-// Returns a path's root, and the text that follows it.
-pub fn split_root(text: Str, style: Style) -> (Root, Str) {
-  (Root { is_anchored: text.get(0) == style.separator }, text)
+// A path that's anchored starts at the top of its volume, and any other starts in a current folder.
+pub data Root { volume: Volume, is_anchored: Bool }
+
+// Why the start of a Windows path can't be read. Every POSIX path can be.
+pub type BadRoot = incomplete_share | device_path
+
+pub BadRoot is Shown {
+  fn text(self) -> Text {
+    match self {
+      :incomplete_share => "a path that begins with two separators has to name a server and a share"
+      :device_path => "Windows device paths aren't supported"
+    }
+  }
 }
 
-pub fn Root.written(self, style: Style) -> Text {
-  if @is_anchored { "{Char(style.separator)}" } else { "" }
+// Returns a path's root, and the text that follows it. The path's separators have to be the
+// style's own.
+pub fn split_root(text: Str, style: Style) -> (Root, Str) fails BadRoot {
+  if style == :windows {
+    if is_nt_device_path(text) { fail :device_path }
+    if text.strip_prefix(`\\`) is some(rest) { return split_share(rest) }
+    if starts_with_drive(text) {
+      volume = Volume.drive(text[0].upper_ascii())
+      return (Root { volume, is_anchored: text.get(2) == '\\' }, text[2..])
+    }
+  }
+
+  (Root { volume: :unnamed, is_anchored: text.get(0) == style.separator }, text)
+}
+
+// Reads what follows the two separators that begin a network path.
+fn split_share(text: Str) -> (Root, Str) fails BadRoot {
+  (server, after_server) = text.cut('\\')
+
+  // Windows doesn't treat "." and ".." the same way in these, so a cleaned one could name another
+  // file.
+  if server == "?" or server == "." { fail :device_path }
+
+  (share, rest) = (after_server else "").trim_start_chars(`\`).cut('\\')
+  if not is_name(server) or not is_name(share) { fail :incomplete_share }
+  volume = Volume.share(server.lower_ascii(), share.lower_ascii())
+  (Root { volume, is_anchored: true }, rest else "")
+}
+
+fn is_name(part: Str) -> Bool { part != "" and part != "." and part != ".." }
+
+fn starts_with_drive(text: Str) -> Bool {
+  text.size >= 2 and text[0].is_letter() and text[1] == ':'
+}
+
+fn is_nt_device_path(text: Str) -> Bool { text.starts_with(`\??\`) }
+
+// Returns the path that has this root, followed by `steps`, which are already joined.
+pub fn Root.written_before(self, steps: Str, style: Style) -> Text {
+  top = if @is_anchored { "{Char(style.separator)}" } else { "" }
+  match @volume {
+    :drive(letter) => "{Char(letter)}:{top}{steps}"
+    :share(server, share) => "\\\\{server}\\{share}\\{steps}"
+    :unnamed => {
+      text = top + steps
+
+      // Cleaning `a\..\C:\b` mustn't turn the name "C:" into a drive, so a "." stays before it.
+      if style == :windows and (starts_with_drive(text) or is_nt_device_path(text)) {
+        return "{top}.\\{steps}"
+      }
+
+      if text.is_empty() { "." } else { text }
+    }
+  }
 }
