@@ -24,6 +24,17 @@ fn CleanPath.take_step(edit self, part: Str) {
   }
 }
 
+// Returns where `path` leads, if this is the current folder.
+pub fn CleanPath.joined(take self, path: CleanPath) -> CleanPath {
+  if path.root.volume != :unnamed and path.root.volume != @root.volume { return path }
+  if path.root.is_anchored {
+    return CleanPath { root: Root { volume: @root.volume, is_anchored: true }, steps: path.steps }
+  }
+
+  for step in path.steps { @take_step(step) }
+  self
+}
+
 pub fn CleanPath.written(self, style: Style) -> Text {
   @root.written_before(@steps.join("{Char(style.separator)}"), style)
 }

@@ -21,3 +21,9 @@ pub type BadRoot = roots.BadRoot
 pub fn clean(path: Str, style: Style) -> Text fails BadRoot {
   CleanPath.parse(path, style).written(style)
 }
+
+// Returns the clean path that `path` leads to from the folder `base`. An absolute path replaces the
+// base, as does one on another drive, and `\a` keeps only the base's drive or share.
+pub fn join(base: Str, path: Str, style: Style) -> Text fails BadRoot {
+  CleanPath.parse(base, style).joined(CleanPath.parse(path, style)).written(style)
+}

@@ -52,3 +52,30 @@ test "cleaning any text twice is the same as cleaning it once" (text: Text, styl
   once = clean(text, style) catch _ { return }
   expect clean(once, style) == once
 }
+
+test join {
+  "", "", :posix                        => "."
+  "a/", "./b", :posix                   => "a/b"
+  "/a/b", "../c", :posix                => "/a/c"
+  "/a", "../../c", :posix               => "/c"
+  "../a", "../../c", :posix             => "../../c"
+  "/a", "/b//c", :posix                 => "/b/c"
+  `C:\a`, "b/c", :windows               => `C:\a\b\c`
+  `C:\a`, `\b`, :windows                => `C:\b`
+  `C:\a`, `c:\b`, :windows              => `C:\b`
+  `C:\a`, "c:b", :windows               => `C:\a\b`
+  `C:\a`, "D:b", :windows               => "D:b"
+  "C:", "a", :windows                   => "C:a"
+  "C:a", `\b`, :windows                 => `C:\b`
+  `\a`, "C:b", :windows                 => "C:b"
+  `C:\a`, "//host/share", :windows      => `\\host\share\`
+  `\\host\share\a`, `\b`, :windows      => `\\host\share\b`
+  `\\host\share\a`, `..\..\b`, :windows => `\\host\share\b`
+}
+
+test "two paths never run together into a new root" {
+  expect join(`\`, `\host\share`, :windows) == `\host\share`
+  expect join(`\`, `??\C:\a`, :windows) == `\.\??\C:\a`
+  expect join("a", `..\C:\b`, :windows) == `.\C:\b`
+  expect join(`\\host`, "share", :windows) fails :incomplete_share
+}
