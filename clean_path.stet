@@ -4,6 +4,18 @@ import ./roots { Root, Style, split_root }
 // Each step is a name or "..". Any ".." comes before the names, and an anchored path has none.
 pub data CleanPath { root: Root, steps: List<Text> }
 
+// Why no relative path leads from a base to a target.
+pub type NoRoute = different_roots | unknown_folder
+
+pub NoRoute is Shown {
+  fn text(self) -> Text {
+    match self {
+      :different_roots => "the paths have different roots"
+      :unknown_folder => "the route would go through a folder that neither path names"
+    }
+  }
+}
+
 pub fn CleanPath.parse(text: Str, style: Style) -> CleanPath {
   uniform: Text = if style == :windows { text.replace("/", `\`) } else { text }
   (root, rest) = split_root(uniform, style)
@@ -33,6 +45,19 @@ pub fn CleanPath.joined(take self, path: CleanPath) -> CleanPath {
 
   for step in path.steps { @take_step(step) }
   self
+}
+
+// Returns the relative path that leads from here to `target`.
+pub fn CleanPath.route_to(self, target: CleanPath) -> CleanPath fails NoRoute {
+  if @root != target.root { fail :different_roots }
+  common = @steps.common_prefix(target.steps).size
+
+  // Undoing a ".." would take the name of the folder that it left.
+  if common < @steps.size and @steps[common] == ".." { fail :unknown_folder }
+
+  var steps = List<Text>.filled(@steps.size - common, "..")
+  steps.extend(target.steps[common..])
+  CleanPath { root: Root { volume: :unnamed, is_anchored: false }, steps }
 }
 
 pub fn CleanPath.written(self, style: Style) -> Text {

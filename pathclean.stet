@@ -15,6 +15,11 @@ pub type Style = roots.Style
 // Why the start of a Windows path can't be read: :incomplete_share or :device_path.
 pub type BadRoot = roots.BadRoot
 
+// Why there's no route. It's :different_roots if the paths are on different drives or shares, or if
+// only one is absolute. It's :unknown_folder if the base begins with more ".." steps than the
+// target, since the way back down would take a name that neither path gives.
+pub type NoRoute = clean_path.NoRoute
+
 // Returns the path without doubled or trailing separators, "." steps, or any ".." that can be
 // resolved. A path with nothing left is ".". A Windows path gets backslashes, its drive in upper
 // case, and its server and share in lower case.
@@ -26,4 +31,11 @@ pub fn clean(path: Str, style: Style) -> Text fails BadRoot {
 // base, as does one on another drive, and `\a` keeps only the base's drive or share.
 pub fn join(base: Str, path: Str, style: Style) -> Text fails BadRoot {
   CleanPath.parse(base, style).joined(CleanPath.parse(path, style)).written(style)
+}
+
+// Returns the route from the folder `base` to `target`, which is a clean relative path. Joining
+// `base` to it gives exactly `clean(target)`, so names match only if their case does, even in the
+// Windows style.
+pub fn relative(base: Str, target: Str, style: Style) -> Text fails BadRoot | NoRoute {
+  CleanPath.parse(base, style).route_to(CleanPath.parse(target, style)).written(style)
 }

@@ -79,3 +79,31 @@ test "two paths never run together into a new root" {
   expect join("a", `..\C:\b`, :windows) == `.\C:\b`
   expect join(`\\host`, "share", :windows) fails :incomplete_share
 }
+
+test relative {
+  "/a/b", "/a//b/", :posix                   => "."
+  "/a", "/a/b/c", :posix                     => "b/c"
+  "/a/b/c", "/", :posix                      => "../../.."
+  "/a/b", "/a/bc", :posix                    => "../bc"
+  "a", "", :posix                            => ".."
+  "../a", "../../b", :posix                  => "../../b"
+  `c:\a\b`, "C:/a/c", :windows               => `..\c`
+  "C:a", "C:b", :windows                     => `..\b`
+  `C:\Src`, `C:\src\a`, :windows             => `..\src\a`
+  `C:\a`, `C:\a\D:\b`, :windows              => `.\D:\b`
+  `\\HOST\Share\a`, "//host/share", :windows => ".."
+}
+
+test "paths with different roots have no route" {
+  roots = ["", `\`, "C:", `C:\`, "D:", `D:\`, `\\host\a\`, `\\host\b\`, `\\other\a\`]
+  base = each(0..9)
+  target = each(0..9)
+  if base == target { return }
+  expect relative("{roots[base]}x", "{roots[target]}x", :windows) fails :different_roots
+}
+
+test "there's no route back into a folder whose name isn't known" {
+  expect relative("..", "a", :posix) fails :unknown_folder
+  expect relative("../../a", "../a", :posix) fails :unknown_folder
+  expect relative("C:..", "C:", :windows) fails :unknown_folder
+}
