@@ -1,5 +1,5 @@
 // A path that has been taken apart and simplified.
-import ./roots { Root, Style, split_root }
+import ./roots { Root, Style, current_folder, split_root }
 
 // Each step is a name or "..". Any ".." comes before the names, and an anchored path has none.
 pub data CleanPath { root: Root, steps: List<Text> }
@@ -12,6 +12,18 @@ pub NoRoute is Shown {
     match self {
       :different_roots => "the paths have different roots"
       :unknown_folder => "the route would go through a folder that neither path names"
+    }
+  }
+}
+
+// Why a path can't be confined beneath a root.
+pub type Escape = above_root | own_root
+
+pub Escape is Shown {
+  fn text(self) -> Text {
+    match self {
+      :above_root => "the path climbs above its root"
+      :own_root => "the path has a root or a drive of its own"
     }
   }
 }
@@ -47,6 +59,15 @@ pub fn CleanPath.joined(take self, path: CleanPath) -> CleanPath {
   self
 }
 
+// Joins a path that stays beneath this one.
+pub fn CleanPath.confined(take self, path: CleanPath) -> CleanPath fails Escape {
+  if path.root != current_folder { fail :own_root }
+
+  // Nothing cancels a "..", so a path that ever climbs above its start still begins with one.
+  if path.steps.size > 0 and path.steps[0] == ".." { fail :above_root }
+  @joined(path)
+}
+
 // Returns the relative path that leads from here to `target`.
 pub fn CleanPath.route_to(self, target: CleanPath) -> CleanPath fails NoRoute {
   if @root != target.root { fail :different_roots }
@@ -57,7 +78,7 @@ pub fn CleanPath.route_to(self, target: CleanPath) -> CleanPath fails NoRoute {
 
   var steps = List<Text>.filled(@steps.size - common, "..")
   steps.extend(target.steps[common..])
-  CleanPath { root: Root { volume: :unnamed, is_anchored: false }, steps }
+  CleanPath { root: current_folder, steps }
 }
 
 pub fn CleanPath.written(self, style: Style) -> Text {

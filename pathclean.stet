@@ -20,6 +20,10 @@ pub type BadRoot = roots.BadRoot
 // target, since the way back down would take a name that neither path gives.
 pub type NoRoute = clean_path.NoRoute
 
+// Why a confined join was refused. It's :above_root if the path climbs above the root, even to come
+// back, and :own_root if it's absolute or names a drive.
+pub type Escape = clean_path.Escape
+
 // Returns the path without doubled or trailing separators, "." steps, or any ".." that can be
 // resolved. A path with nothing left is ".". A Windows path gets backslashes, its drive in upper
 // case, and its server and share in lower case.
@@ -38,4 +42,10 @@ pub fn join(base: Str, path: Str, style: Style) -> Text fails BadRoot {
 // Windows style.
 pub fn relative(base: Str, target: Str, style: Style) -> Text fails BadRoot | NoRoute {
   CleanPath.parse(base, style).route_to(CleanPath.parse(target, style)).written(style)
+}
+
+// Joins `path` to `root`, unless it would leave it. The result is the clean root itself or a path
+// beneath it. Use this, and not `join`, for a path that you don't trust.
+pub fn confine(root: Str, path: Str, style: Style) -> Text fails BadRoot | Escape {
+  CleanPath.parse(root, style).confined(CleanPath.parse(path, style)).written(style)
 }

@@ -107,3 +107,30 @@ test "there's no route back into a folder whose name isn't known" {
   expect relative("../../a", "../a", :posix) fails :unknown_folder
   expect relative("C:..", "C:", :windows) fails :unknown_folder
 }
+
+test confine {
+  "/srv//www/", "a/./b", :posix => "/srv/www/a/b"
+  "/srv/www", "a/../b", :posix  => "/srv/www/b"
+  "/srv/www", "a/..", :posix    => "/srv/www"
+  "/srv/www", "", :posix        => "/srv/www"
+  "/srv/www", `..\a`, :posix    => `/srv/www/..\a`
+  "../out", "..a", :posix       => "../out/..a"
+  "", "a", :posix               => "a"
+  "c:/out", "a/b", :windows     => `C:\out\a\b`
+  "C:", "a", :windows           => "C:a"
+  `\\host\share`, "a", :windows => `\\host\share\a`
+}
+
+test "a confined join can't climb above its root, even to come back" {
+  root = each("/srv/www", "/", "", "..")
+  path = each("..", "a/../..", "../www/a", "../www-private", ".//../a/b/c")
+  expect confine(root, path, each(Style.all)) fails :above_root
+  expect confine(root, `a\../..\b`, :windows) fails :above_root
+}
+
+test "a confined join can't bring a root of its own" {
+  expect confine("/srv", each("/etc", "/srv/a"), :posix) fails :own_root
+  path = each(`\a`, "/a", "C:a", `C:\out\a`, "D:", `\\host\share`)
+  expect confine(`C:\out`, path, :windows) fails :own_root
+  expect confine(`C:\out`, `\\?\C:\a`, :windows) fails :device_path
+}

@@ -13,6 +13,9 @@ type DriveLetter = u8 where 'A' <= it <= 'Z'
 // A path that's anchored starts at the top of its volume, and any other starts in a current folder.
 pub data Root { volume: Volume, is_anchored: Bool }
 
+// The root of a plain relative path.
+pub const current_folder = Root { volume: :unnamed, is_anchored: false }
+
 // Why the start of a Windows path can't be read. Every POSIX path can be.
 pub type BadRoot = incomplete_share | device_path
 
