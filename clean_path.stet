@@ -1,5 +1,6 @@
 // A path that has been taken apart and simplified.
 import ./roots { Root, Style, current_folder, split_root }
+import ./unsafe_names { is_unsafe_name }
 
 // Each step is a name or "..". Any ".." comes before the names, and an anchored path has none.
 pub data CleanPath { root: Root, steps: List<Text> }
@@ -17,13 +18,14 @@ pub NoRoute is Shown {
 }
 
 // Why a path can't be confined beneath a root.
-pub type Escape = above_root | own_root
+pub type Escape = above_root | own_root | unsafe_name(Text)
 
 pub Escape is Shown {
   fn text(self) -> Text {
     match self {
       :above_root => "the path climbs above its root"
       :own_root => "the path has a root or a drive of its own"
+      :unsafe_name(name) => "the name \"{name}\" could lead outside the root"
     }
   }
 }
@@ -60,11 +62,16 @@ pub fn CleanPath.joined(take self, path: CleanPath) -> CleanPath {
 }
 
 // Joins a path that stays beneath this one.
-pub fn CleanPath.confined(take self, path: CleanPath) -> CleanPath fails Escape {
+pub fn CleanPath.confined(take self, path: CleanPath, style: Style) -> CleanPath fails Escape {
   if path.root != current_folder { fail :own_root }
 
   // Nothing cancels a "..", so a path that ever climbs above its start still begins with one.
   if path.steps.size > 0 and path.steps[0] == ".." { fail :above_root }
+
+  for name in path.steps {
+    if is_unsafe_name(name, style) { fail :unsafe_name(name) }
+  }
+
   @joined(path)
 }
 

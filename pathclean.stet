@@ -21,7 +21,9 @@ pub type BadRoot = roots.BadRoot
 pub type NoRoute = clean_path.NoRoute
 
 // Why a confined join was refused. It's :above_root if the path climbs above the root, even to come
-// back, and :own_root if it's absolute or names a drive.
+// back, and :own_root if it's absolute or names a drive. It's :unsafe_name(name) if the system
+// could read a name as something outside the root: one with a NUL byte, or in the Windows style, a
+// device such as "nul.txt", one with ':' or '?', or one that's only dots and spaces.
 pub type Escape = clean_path.Escape
 
 // Returns the path without doubled or trailing separators, "." steps, or any ".." that can be
@@ -47,5 +49,5 @@ pub fn relative(base: Str, target: Str, style: Style) -> Text fails BadRoot | No
 // Joins `path` to `root`, unless it would leave it. The result is the clean root itself or a path
 // beneath it. Use this, and not `join`, for a path that you don't trust.
 pub fn confine(root: Str, path: Str, style: Style) -> Text fails BadRoot | Escape {
-  CleanPath.parse(root, style).confined(CleanPath.parse(path, style)).written(style)
+  CleanPath.parse(root, style).confined(CleanPath.parse(path, style), style).written(style)
 }

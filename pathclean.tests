@@ -134,3 +134,41 @@ test "a confined join can't bring a root of its own" {
   expect confine(`C:\out`, path, :windows) fails :own_root
   expect confine(`C:\out`, `\\?\C:\a`, :windows) fails :device_path
 }
+
+test "a confined join refuses a name that a system call would cut short" {
+  expect confine("/srv", "..\0/a", each(Style.all)) fails :unsafe_name("..\0")
+}
+
+test "a confined join refuses the names that Windows reads as something else" {
+  name = each(
+    "NUL",
+    "con",
+    "Aux.c",
+    "prn .tar.gz",
+    "conin$",
+    "CONOUT$",
+    "com1",
+    "LPT9.txt",
+    "com²",
+    "nul ",
+    "D:",
+    "nul:",
+    "a:stream",
+    "??",
+    ".. ",
+    "...",
+    " ",
+  )
+  expect confine(`C:\out`, "a/{name}/b", :windows) fails :unsafe_name(refused) and refused == name
+  expect confine("/out", name, :posix) == "/out/{name}"
+}
+
+test "a confined join allows the names that only resemble those" {
+  name = each("null", "console.c", "com", "com0", "com10", "a.nul", ".con", "..a", "a b", "é")
+  expect confine(`C:\out`, name, :windows) == "C:\\out\\{name}"
+}
+
+test "a confined join only judges the names that it adds" {
+  expect confine(`C:\out`, `nul\..\a`, :windows) == `C:\out\a`
+  expect confine(`C:\aux`, "a", :windows) == `C:\aux\a`
+}

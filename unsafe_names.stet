@@ -1,0 +1,23 @@
+// Recognizes the names that look as if they're inside a folder, but may lead somewhere else.
+import ./roots { Style }
+
+pub fn is_unsafe_name(name: Str, style: Style) -> Bool {
+  // A system call stops reading at a NUL, so it would take "..\0a" for "..".
+  if name.has(0) { return true }
+  if style == :posix { return false }
+
+  // A colon can name a drive, a device or a stream, and a question mark can begin a device path.
+  // Windows drops a name's trailing dots and spaces, so ".. " may be read as another step.
+  name.has(':')
+    or name.has('?')
+    or name.bytes.all(byte => byte == '.' or byte == ' ')
+    or is_device_name(name)
+}
+
+// Windows finds these devices in every folder. Before Windows 11, an extension makes no difference.
+fn is_device_name(name: Str) -> Bool {
+  stem = name.cut('.').0.trim_end_chars(" ").upper_ascii()
+  if stem is "CON" | "PRN" | "AUX" | "NUL" | "CONIN$" | "CONOUT$" { return true }
+  number = stem.strip_prefix("COM") else stem.strip_prefix("LPT") else return false
+  number is "1" | "2" | "3" | "4" | "5" | "6" | "7" | "8" | "9" | "¹" | "²" | "³"
+}
