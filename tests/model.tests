@@ -1,0 +1,181 @@
+// Compares the package with a shell that changes folders one step at a time. The model shares no
+// code with the package, and never simplifies a path.
+import pathclean { Style, clean, confine, join, relative }
+
+// The shell starts deeper than any test climbs, on a drive that no test names.
+data Shell {
+  volume: Text = "z:",
+  folders: List<Text> = ["0", "1", "2", "3", "4", "5", "6", "7", "8", "9", "10", "11"],
+  least_depth: Int = 12,
+  has_jumped: Bool = false,
+}
+
+fn Shell.place(self) -> (Text, List<Text>) { (@volume, @folders) }
+
+fn Shell.jump(edit self, volume: Str, folders: [Text]) {
+  @volume = volume
+  @folders = folders
+  @has_jumped = true
+}
+
+// Returns the shell after it has followed a path, or none if the path's root is malformed.
+fn Shell.after(take self, path: Str, style: Style) -> Shell? {
+  var parts = parts_of(path, style)
+  if style == :windows and parts.size > 2 and parts[0] == "" and parts[1] == "" {
+    server = parts[2]
+    parts = parts[3..].filter(part => part != "")
+    share = try parts.first()
+    if server is "" | "." | ".." | "?" or share is "." | ".." { return none }
+    @jump("{server}/{share}".lower_ascii(), [])
+    parts.remove(0)
+  } else if style == :windows and parts.size > 2 and parts[0] == "" and parts[1] == "??" {
+    return none
+  } else {
+    if style == :windows and path.size > 1 and path[0].is_letter() and path[1] == ':' {
+      drive = path[..2].lower_ascii()
+      @jump(drive, if drive == @volume { @folders } else { Shell {}.folders })
+      parts[0] = parts[0][2..]
+    }
+
+    if parts.size > 1 and parts[0] == "" { @jump(@volume, []) }
+  }
+
+  for part in parts {
+    match part {
+      "" | "." => {}
+      ".." => _ = @folders.pop()
+      else => @folders.push(part)
+    }
+
+    @least_depth = min(@least_depth, @folders.size)
+  }
+
+  self
+}
+
+fn parts_of(path: Str, style: Style) -> List<Text> {
+  var parts: List<Text> = [""]
+  for char in path.chars {
+    if char == '/' or (char == '\\' and style == :windows) {
+      parts.push("")
+    } else {
+      parts[parts.size - 1].push_char(char)
+    }
+  }
+
+  parts
+}
+
+fn reached(path: Str, style: Style) -> Shell? { Shell {}.after(path, style) }
+
+// Returns every text that's made of at most `count` of these pieces.
+fn texts_of(pieces: [Text], count: Int) -> List<Text> {
+  if count == 0 { return [""] }
+  var texts: List<Text> = [""]
+  for rest in texts_of(pieces, count - 1) { texts.extend(pieces.map(piece => piece + rest)) }
+  texts
+}
+
+fn short_paths(count: Int) -> List<Text> {
+  texts_of(["/", `\`, ".", "..", "a", "A", "c:", "??"], count)
+}
+
+// Returns paths with every kind of root, and up to three steps.
+fn rooted_paths() -> List<Text> {
+  roots = ["", "/", "c:", "C:/", "D:", `D:\`, "//host/a/", `\\HOST\A\`, `\\host\b\`]
+  steps = texts_of(["a/", "A/", "../", "c:/"], 3)
+  roots.flat_map(root => steps.map(rest => root + rest))
+}
+
+test "a cleaned path leads to the same place, and cleaning it again changes nothing" {
+  style = each(Style.all)
+  for path in short_paths(5) {
+    shell = reached(path, style) else {
+      expect clean(path, style) fails _
+      continue
+    }
+
+    cleaned = clean(path, style)
+    expect reached(cleaned, style)?.place() == shell.place()
+    expect clean(cleaned, style) == cleaned
+  }
+}
+
+test "paths that lead to the same place from the same root are cleaned to the same text" {
+  style = each(Style.all)
+  var spellings = Map<(Text, List<Text>), Text>()
+  for path in short_paths(5) {
+    shell = reached(path, style) else continue
+    cleaned = clean(path, style)
+    expect spellings.get_or_insert(shell.place(), cleaned) == cleaned
+  }
+}
+
+test "a join leads where following one path and then the other does" {
+  set_time_limit(120s)
+  style = each(Style.all)
+  paths = rooted_paths().filter(path => path.size < 9 or path.ends_with("/../")) + short_paths(2)
+  for base in paths {
+    start = reached(base, style) else continue
+    for path in paths {
+      end = start.after(path, style) else continue
+      joined = join(base, path, style)
+      expect reached(joined, style)?.place() == end.place()
+      expect clean(joined, style) == joined
+    }
+  }
+}
+
+test "there's a route whenever the paths name all of its folders, and it's the shortest" {
+  set_time_limit(120s)
+  style = each(Style.all)
+  paths = rooted_paths().map(path => (path, reached(path, style) else panic("a bad root")))
+  for (base, from) in paths {
+    for (target, to) in paths {
+      // Only a path that begins in a current folder reaches the ones with numbers for names.
+      if from.volume != to.volume or from.folders.has("0") != to.folders.has("0") {
+        expect relative(base, target, style) fails :different_roots
+        continue
+      }
+
+      common = from.folders.common_prefix(to.folders).size
+      if to.folders[common..].any(name => name[0].is_digit()) {
+        expect relative(base, target, style) fails :unknown_folder
+        continue
+      }
+
+      route = relative(base, target, style)
+      expect join(base, route, style) == clean(target, style)
+      expect parts_of(route, style).filter(part => part != ".")
+        == List<Text>.filled(from.folders.size - common, "..") + to.folders[common..]
+    }
+  }
+}
+
+test "a confined join is allowed just when it stays beneath its root" {
+  set_time_limit(120s)
+  style = each(Style.all)
+  root = each("", "..", "/", "/a/a", "c:", `C:\a`, "//host/a")
+  start = reached(root, style) else panic("a bad root")
+  for path in short_paths(4) {
+    alone = reached(path, style) else {
+      expect confine(root, path, style) fails _
+      continue
+    }
+
+    if alone.has_jumped {
+      expect confine(root, path, style) fails :own_root
+    } else if alone.least_depth < 12 {
+      expect confine(root, path, style) fails :above_root
+    } else if style == :windows and alone.folders.any(is_odd_on_windows) {
+      expect confine(root, path, style) fails :unsafe_name(_)
+    } else {
+      expect reached(confine(root, path, style), style)?.place()
+        == (start.volume, start.folders + alone.folders[12..])
+    }
+  }
+}
+
+fn is_odd_on_windows(name: Text) -> Bool {
+  name.has(':') or name.has('?') or name.replace(".", "").is_blank()
+}
