@@ -1,9 +1,10 @@
 // A path that has been taken apart and simplified.
 import ./roots { Root, Style, current_folder, split_root }
+import ./steps { are_simplified, follow, simplify, walk_stays_simplified }
 import ./unsafe_names { is_unsafe_name }
 
-// Each step is a name or "..". Any ".." comes before the names, and an anchored path has none.
-pub data CleanPath { root: Root, steps: List<Text> }
+pub type CleanPath { pub readonly root: Root, pub readonly steps: List<Text> }
+  claim are_simplified(@steps, @root.is_anchored)
 
 // Why no relative path leads from a base to a target.
 pub type NoRoute = different_roots | unknown_folder
@@ -33,21 +34,7 @@ pub Escape is Shown {
 pub fn CleanPath.parse(text: Str, style: Style) -> CleanPath {
   uniform: Text = if style == :windows { text.replace("/", `\`) } else { text }
   (root, rest) = split_root(uniform, style)
-  var path = CleanPath { root, steps: [] }
-  for part in rest.split(style.separator) { path.take_step(part) }
-  path
-}
-
-// Follows one of the parts between a path's separators.
-fn CleanPath.take_step(edit self, part: Str) {
-  if part == "" or part == "." { return }
-  if part != ".." {
-    @steps.push(part)
-  } else if @steps.last() is some(last) and last != ".." {
-    _ = @steps.pop()
-  } else if not @root.is_anchored {  // The top folder is its own parent.
-    @steps.push(part)
-  }
+  CleanPath { root, steps: simplify(rest, style.separator, root.is_anchored) }
 }
 
 // Returns where `path` leads, if this is the current folder.
@@ -57,8 +44,8 @@ pub fn CleanPath.joined(take self, path: CleanPath) -> CleanPath {
     return CleanPath { root: Root { volume: @root.volume, is_anchored: true }, steps: path.steps }
   }
 
-  for step in path.steps { @take_step(step) }
-  self
+  proof walk_stays_simplified(@steps, path.steps, @root.is_anchored)
+  CleanPath { root: @root, steps: follow(@steps, path.steps, @root.is_anchored) }
 }
 
 // Joins a path that stays beneath this one.
