@@ -1,6 +1,8 @@
 // A path that has been taken apart and simplified.
-import ./roots { Root, Style, current_folder, split_root }
-import ./steps { are_simplified, follow, simplify, walk_stays_simplified }
+part proofs/clean_path
+
+import ./roots { Root, Style, current_folder, has_own_separators, split_root }
+import ./steps as walks { are_simplified, follow, simplify, walked }
 import ./unsafe_names { is_unsafe_name }
 
 pub type CleanPath { pub readonly root: Root, pub readonly steps: List<Text> }
@@ -32,9 +34,20 @@ pub Escape is Shown {
 }
 
 pub fn CleanPath.parse(text: Str, style: Style) -> CleanPath {
-  uniform: Text = if style == :windows { text.replace("/", `\`) } else { text }
+  claim if style == :posix { succeeds }
+  claim if succeeds { result.suits(style) }
+
+  uniform = with_own_separators(text, style)
   (root, rest) = split_root(uniform, style)
+  proof parts_become_steps(rest, style, root.is_anchored)
   CleanPath { root, steps: simplify(rest, style.separator, root.is_anchored) }
+}
+
+fn with_own_separators(text: Str, style: Style) -> Text {
+  claim has_own_separators(result, style)
+  claim if has_own_separators(text, style) { result == text }
+
+  if style == :windows { text.replace("/", `\`) } else { text }
 }
 
 // Returns where `path` leads, if this is the current folder.
@@ -44,7 +57,7 @@ pub fn CleanPath.joined(take self, path: CleanPath) -> CleanPath {
     return CleanPath { root: Root { volume: @root.volume, is_anchored: true }, steps: path.steps }
   }
 
-  proof walk_stays_simplified(@steps, path.steps, @root.is_anchored)
+  proof walks.walk_stays_simplified(@steps, path.steps, @root.is_anchored)
   CleanPath { root: @root, steps: follow(@steps, path.steps, @root.is_anchored) }
 }
 
@@ -77,4 +90,13 @@ pub fn CleanPath.route_to(self, target: CleanPath) -> CleanPath fails NoRoute {
 
 pub fn CleanPath.written(self, style: Style) -> Text {
   @root.written_before(@steps.join("{Char(style.separator)}"), style)
+}
+
+// Whether this path can be written in this style.
+pub spec fn CleanPath.suits(self, style: Style) -> Bool {
+  @root.suits(style) and have_no_separators(@steps, style)
+}
+
+spec fn have_no_separators(steps: [[u8]], style: Style) -> Bool {
+  every step in steps { not step.has('/') and not step.has(style.separator) }
 }

@@ -1,4 +1,5 @@
 // Reads and writes the start of a path, which says where its steps begin.
+part proofs/roots
 
 // How a path is written.
 pub table Style | separator: Ascii {
@@ -31,6 +32,12 @@ pub BadRoot is Shown {
 // Returns a path's root, and the text that follows it. The path's separators have to be the
 // style's own.
 pub fn split_root(text: Str, style: Style) -> (Root, Str) fails BadRoot {
+  proved require has_own_separators(text, style)
+  claim if style == :posix { succeeds }
+  claim if succeeds {
+    result.0.suits(style) and has_own_separators(result.1, style)
+  }
+
   if style == :windows {
     if is_nt_device_path(text) { fail :device_path }
     if text.strip_prefix(`\\`) is some(rest) { return split_share(rest) }
@@ -45,6 +52,9 @@ pub fn split_root(text: Str, style: Style) -> (Root, Str) fails BadRoot {
 
 // Reads what follows the two separators that begin a network path.
 fn split_share(text: Str) -> (Root, Str) fails BadRoot {
+  proved require not text.has('/')
+  claim if succeeds { result.0.suits(:windows) and not result.1.has('/') }
+
   (server, after_server) = text.cut('\\')
 
   // Windows doesn't treat "." and ".." the same way in these, so a cleaned one could name another
@@ -82,4 +92,28 @@ pub fn Root.written_before(self, steps: Str, style: Style) -> Text {
       if text.is_empty() { "." } else { text }
     }
   }
+}
+
+pub spec fn has_own_separators(text: [u8], style: Style) -> Bool {
+  style == :posix or not text.has('/')
+}
+
+// Whether a path in this style can have this root.
+pub spec fn Root.suits(self, style: Style) -> Bool {
+  match @volume {
+    :unnamed => true
+    :drive(_) => style == :windows
+    :share(server, share) => style == :windows
+      and @is_anchored
+      and server != "?"
+      and is_share_part(server)
+      and is_share_part(share)
+  }
+}
+
+spec fn is_share_part(name: [u8]) -> Bool {
+  name != ""
+    and name != "."
+    and name != ".."
+    and every byte in name { byte != '/' and byte != '\\' and not ('A' <= byte <= 'Z') }
 }

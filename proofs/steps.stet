@@ -8,3 +8,91 @@ pub proof fn walk_stays_simplified(start: [[u8]], parts: [[u8]], is_anchored: Bo
     walk_stays_simplified(start, parts[..parts.size - 1], is_anchored)
   }
 }
+
+pub proof fn walk_adds_no_byte(start: [[u8]], parts: [[u8]], is_anchored: Bool, byte: u8) {
+  require every step in start { not step.has(byte) }
+  require every part in parts { not part.has(byte) }
+  claim every step in walked(start, parts, is_anchored) { not step.has(byte) }
+
+  if parts.size > 0 {
+    walk_adds_no_byte(start, parts[..parts.size - 1], is_anchored, byte)
+  }
+}
+
+pub proof fn walk_in_two(start: [[u8]], first: [[u8]], second: [[u8]], is_anchored: Bool) {
+  claim walked(start, first + second, is_anchored)
+    == walked(walked(start, first, is_anchored), second, is_anchored)
+
+  if second.size > 0 {
+    walk_in_two(start, first, second[..second.size - 1], is_anchored)
+    prove (first + second)[..first.size + second.size - 1] == first + second[..second.size - 1]
+  }
+}
+
+pub proof fn walk_down(start: [[u8]], parts: [[u8]], is_anchored: Bool) {
+  require are_simplified(start + parts, is_anchored)
+  claim walked(start, parts, is_anchored) == start + parts
+
+  if parts.size > 0 {
+    spec before = start + parts[..parts.size - 1]
+    prove every i in 0..before.size { before[i] == (start + parts)[i] }
+    walk_down(start, parts[..parts.size - 1], is_anchored)
+    prove (start + parts)[before.size] == parts[parts.size - 1]
+  }
+}
+
+pub proof fn parts_lack(text: [u8], separator: u8, byte: u8) {
+  decreases text.size
+  require byte == separator or not text.has(byte)
+  claim every part in text.parts(separator) { not part.has(byte) }
+
+  end = text.find_or_end(separator)
+  if end < text.size { parts_lack(text[end + 1..], separator, byte) }
+}
+
+pub proof fn joined_lacks(steps: [[u8]], separator: u8, byte: u8) {
+  require byte != separator, every step in steps { not step.has(byte) }
+  claim not steps.join([separator]).has(byte)
+
+  if steps.size > 1 { joined_lacks(steps[..steps.size - 1], separator, byte) }
+}
+
+proof fn joined_splits_back(steps: [[u8]], separator: u8) {
+  require steps.size > 0, every step in steps { step != "" and not step.has(separator) }
+
+  spec text = steps.join([separator])
+  claim text.parts(separator) == steps
+  claim text.size > 0 and text[0] != separator
+
+  last = steps[steps.size - 1]
+  parts_one(last, separator)
+  if steps.size > 1 {
+    joined_splits_back(steps[..steps.size - 1], separator)
+    parts_join(steps[..steps.size - 1].join([separator]), separator, last)
+  }
+}
+
+pub proof fn steps_read_back(steps: [[u8]], separator: u8, is_anchored: Bool) {
+  require are_simplified(steps, is_anchored), every step in steps { not step.has(separator) }
+
+  spec text = steps.join([separator])
+  claim walked([], text.parts(separator), is_anchored) == steps
+  claim text.size == 0 or text[0] != separator
+
+  if steps.size > 0 {
+    joined_splits_back(steps, separator)
+    walk_down([], steps, is_anchored)
+  } else {
+    parts_one("", separator)
+  }
+}
+
+pub proof fn padding_is_skipped(padding: [u8], separator: u8, text: [u8], is_anchored: Bool) {
+  require padding == "" or padding == ".", separator != '.'
+  claim walked([], padding.parts(separator), is_anchored) == []
+  claim walked([], (padding + [separator] + text).parts(separator), is_anchored)
+    == walked([], text.parts(separator), is_anchored)
+
+  parts_join(padding, separator, text)
+  walk_in_two([], [padding], text.parts(separator), is_anchored)
+}

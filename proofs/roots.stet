@@ -1,0 +1,26 @@
+part of roots
+
+// Whether `rest` is `steps`, perhaps after a separator or a "." that leads nowhere.
+pub spec fn is_padded(rest: [u8], steps: [u8], separator: u8) -> Bool {
+  rest == steps
+    or rest == [separator] + steps
+    or rest == ['.', separator] + steps
+    or rest == [separator, '.', separator] + steps
+    or (rest == "." and steps == "")
+}
+
+pub proof fn root_reads_back(root: Root, steps: Str, style: Style) {
+  require root.suits(style), has_own_separators(steps, style)
+  require steps.size == 0 or steps[0] != style.separator
+
+  spec text = root.written_before(steps, style)
+  claim has_own_separators(text, style)
+  claim split_root(text, style).0 == root
+  claim is_padded(split_root(text, style).1, steps, style.separator)
+
+  if root.volume is :share(server, share) {
+    prove text[2..] == server + `\` + (share + `\` + steps)
+    prove text[2..].cut('\\') == (server.bytes, some(share + `\` + steps))
+    prove (share + `\` + steps).cut('\\') == (share.bytes, some(steps.bytes))
+  }
+}
