@@ -77,6 +77,15 @@ pub fn CleanPath.confined(take self, path: CleanPath, style: Style) -> CleanPath
 
 // Returns the relative path that leads from here to `target`.
 pub fn CleanPath.route_to(self, target: CleanPath) -> CleanPath fails NoRoute {
+  claim if succeeds {
+    result.root == current_folder
+      and walked(@steps, result.steps, @root.is_anchored) == target.steps
+  }
+
+  claim if succeeds {
+    every step in result.steps { step == ".." or target.steps.has(step) }
+  }
+
   if @root != target.root { fail :different_roots }
   common = @steps.common_prefix(target.steps).size
 
@@ -84,6 +93,7 @@ pub fn CleanPath.route_to(self, target: CleanPath) -> CleanPath fails NoRoute {
   if common < @steps.size and @steps[common] == ".." { fail :unknown_folder }
 
   var steps = List<Text>.filled(@steps.size - common, "..")
+  proof walks.walk_route(@steps, target.steps, common, steps, @root.is_anchored)
   steps.extend(target.steps[common..])
   CleanPath { root: current_folder, steps }
 }

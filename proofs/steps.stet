@@ -41,6 +41,29 @@ pub proof fn walk_down(start: [[u8]], parts: [[u8]], is_anchored: Bool) {
   }
 }
 
+proof fn walk_up(start: [[u8]], parts: [[u8]], is_anchored: Bool) {
+  require parts.size <= start.size, every part in parts { part == ".." }
+  require every i in start.size - parts.size..start.size { start[i] != ".." }
+  claim walked(start, parts, is_anchored) == start[..start.size - parts.size]
+
+  if parts.size > 0 { walk_up(start, parts[..parts.size - 1], is_anchored) }
+}
+
+// Climbing to a folder that two paths have in common, and then descending, leads to the target.
+pub proof fn walk_route(base: [[u8]], target: [[u8]], common: Int, ups: [[u8]], is_anchored: Bool) {
+  require are_simplified(base, is_anchored), are_simplified(target, is_anchored)
+  require 0 <= common <= min(base.size, target.size), base[..common] == target[..common]
+  require common == base.size or base[common] != ".."
+  require ups.size == base.size - common, every step in ups { step == ".." }
+  claim walked(base, ups + target[common..], is_anchored) == target
+  claim are_simplified(ups + target[common..], false)
+
+  walk_in_two(base, ups, target[common..], is_anchored)
+  walk_up(base, ups, is_anchored)
+  prove base[..common] + target[common..] == target
+  walk_down(base[..common], target[common..], is_anchored)
+}
+
 pub proof fn parts_lack(text: [u8], separator: u8, byte: u8) {
   decreases text.size
   require byte == separator or not text.has(byte)
