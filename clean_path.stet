@@ -2,7 +2,7 @@
 part proofs/clean_path
 
 import ./roots { Root, Style, current_folder, has_own_separators, split_root }
-import ./steps as walks { are_simplified, follow, simplify, walked }
+import ./steps as walks { are_simplified, follow, is_name, simplify, walked }
 import ./unsafe_names { is_unsafe_name }
 
 pub type CleanPath { pub readonly root: Root, pub readonly steps: List<Text> }
@@ -43,7 +43,7 @@ pub fn CleanPath.parse(text: Str, style: Style) -> CleanPath {
   CleanPath { root, steps: simplify(rest, style.separator, root.is_anchored) }
 }
 
-fn with_own_separators(text: Str, style: Style) -> Text {
+pub fn with_own_separators(text: Str, style: Style) -> Text {
   claim has_own_separators(result, style)
   claim if has_own_separators(text, style) { result == text }
 
@@ -63,6 +63,17 @@ pub fn CleanPath.joined(take self, path: CleanPath) -> CleanPath {
 
 // Joins a path that stays beneath this one.
 pub fn CleanPath.confined(take self, path: CleanPath, style: Style) -> CleanPath fails Escape {
+  claim if succeeds {
+    result.root == old @root and result.steps == old @steps + path.steps
+  }
+
+  claim if succeeds { result == (old self).joined(path) }
+  claim succeeds
+    == (path.root == current_folder
+      and every step in path.steps { is_name(step) and not is_unsafe_name(step, style) })
+  claim if path.root != current_folder { fails :own_root }
+  claim if path.root == current_folder and path.steps.has("..") { fails :above_root }
+
   if path.root != current_folder { fail :own_root }
 
   // Nothing cancels a "..", so a path that ever climbs above its start still begins with one.
@@ -72,6 +83,7 @@ pub fn CleanPath.confined(take self, path: CleanPath, style: Style) -> CleanPath
     if is_unsafe_name(name, style) { fail :unsafe_name(name) }
   }
 
+  proof walks.walk_down(@steps, path.steps, @root.is_anchored)
   @joined(path)
 }
 

@@ -1,7 +1,9 @@
 // The laws of the package's public calls. This file is only here for its proofs.
-import ./clean_path { CleanPath, reads_back }
-import ./pathclean { NoRoute, Style, clean, join, relative }
+import ./clean_path { CleanPath, reads_back, with_own_separators }
+import ./pathclean { Escape, NoRoute, Style, clean, confine, join, relative }
 import ./roots { current_folder }
+import ./steps { climb_stays_visible, climbs, is_name, walked }
+import ./unsafe_names { is_unsafe_name }
 
 pub proof fn cleaning_twice_changes_nothing(path: Str, style: Style) {
   claim if style == :posix { clean(path, style) succeeds }
@@ -46,4 +48,46 @@ pub proof fn different_drives_have_no_route(base: Str, target: Str) {
   require target.size >= 2 and target[0].is_letter() and target[1] == ':'
   require base[0].lower_ascii() != target[0].lower_ascii()
   claim relative(base, target, :windows) fails NoRoute.different_roots
+}
+
+// The text that's returned, when it's read again, is the root followed by nothing but safe names.
+pub proof fn confined_path_is_beneath_root(root: Str, path: Str, style: Style) {
+  require confine(root, path, style) succeeds
+
+  spec outer = CleanPath.parse(root, style)
+  spec inner = CleanPath.parse(confine(root, path, style), style)
+
+  claim confine(root, path, style) == join(root, path, style)
+  claim inner.root == outer.root and outer.steps.is_prefix_of(inner.steps)
+  claim every name in inner.steps[outer.steps.size..] {
+    is_name(name) and not is_unsafe_name(name, style)
+  }
+
+  added = CleanPath.parse(path, style)
+  confined = outer.confined(added, style)
+  prove confined.suits(style)
+  reads_back(confined, style)
+  prove inner == confined
+  prove inner.steps[outer.steps.size..] == added.steps
+}
+
+pub proof fn when_a_confined_join_is_refused(root: Str, path: Str, style: Style) {
+  require CleanPath.parse(root, style) succeeds, CleanPath.parse(path, style) succeeds
+
+  spec parsed = CleanPath.parse(path, style)
+  spec parts = with_own_separators(path, style).parts(style.separator)
+  spec is_relative = parsed.root == current_folder
+
+  claim if not is_relative { confine(root, path, style) fails Escape.own_root }
+  claim if is_relative and climbs(parts) { confine(root, path, style) fails Escape.above_root }
+  claim if is_relative and not climbs(parts) {
+    (confine(root, path, style) succeeds)
+      == every name in parsed.steps { not is_unsafe_name(name, style) }
+  }
+
+  climb_stays_visible(parts)
+  prove if is_relative { parsed.steps == walked([], parts, false) }
+  prove if is_relative and not climbs(parts) {
+    every step in parsed.steps { is_name(step) }
+  }
 }

@@ -69,3 +69,13 @@ pub spec fn walked(start: [[u8]], parts: [[u8]], is_anchored: Bool) -> [[u8]] {
   last = parts.last() else return start
   stepped(walked(start, parts[..parts.size - 1], is_anchored), last, is_anchored)
 }
+
+// How far below its start a path ends.
+pub spec fn depth(parts: [[u8]]) -> Int {
+  parts.count(part => is_name(part)) - parts.count(part => part == "..")
+}
+
+// Whether a path is above its start at any point along the way.
+pub spec fn climbs(parts: [[u8]]) -> Bool {
+  any done in 0..=parts.size { depth(parts[..done]) < 0 }
+}

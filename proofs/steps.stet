@@ -119,3 +119,19 @@ pub proof fn padding_is_skipped(padding: [u8], separator: u8, text: [u8], is_anc
   parts_join(padding, separator, text)
   walk_in_two([], [padding], text.parts(separator), is_anchored)
 }
+
+// Simplifying hides no climb, and makes none up.
+pub proof fn climb_stays_visible(parts: [[u8]]) {
+  spec steps = walked([], parts, false)
+  claim climbs(parts) == (steps.size > 0 and steps[0] == "..")
+  claim if not climbs(parts) { steps.size == depth(parts) }
+
+  if parts.size > 0 {
+    before = parts[..parts.size - 1]
+    climb_stays_visible(before)
+    walk_stays_simplified([], before, false)
+    prove every done in 0..=before.size { before[..done] == parts[..done] }
+    prove parts[..parts.size] == parts
+    prove climbs(parts) == (climbs(before) or depth(parts) < 0)
+  }
+}
