@@ -57,7 +57,6 @@ pub fn CleanPath.joined(take self, path: CleanPath) -> CleanPath {
     return CleanPath { root: Root { volume: @root.volume, is_anchored: true }, steps: path.steps }
   }
 
-  proof walks.walk_stays_simplified(@steps, path.steps, @root.is_anchored)
   CleanPath { root: @root, steps: follow(@steps, path.steps, @root.is_anchored) }
 }
 

@@ -2,7 +2,7 @@
 import ./clean_path { CleanPath, reads_back, with_own_separators }
 import ./pathclean { Escape, NoRoute, Style, clean, confine, join, relative }
 import ./roots { current_folder }
-import ./steps { climb_stays_visible, climbs, is_name, walked }
+import ./steps { climb_stays_visible, climbs, is_name }
 import ./unsafe_names { is_unsafe_name }
 
 pub proof fn cleaning_twice_changes_nothing(path: Str, style: Style) {
@@ -63,12 +63,7 @@ pub proof fn confined_path_is_beneath_root(root: Str, path: Str, style: Style) {
     is_name(name) and not is_unsafe_name(name, style)
   }
 
-  added = CleanPath.parse(path, style)
-  confined = outer.confined(added, style)
-  prove confined.suits(style)
-  reads_back(confined, style)
-  prove inner == confined
-  prove inner.steps[outer.steps.size..] == added.steps
+  reads_back(outer.confined(CleanPath.parse(path, style), style), style)
 }
 
 pub proof fn when_a_confined_join_is_refused(root: Str, path: Str, style: Style) {
@@ -86,8 +81,4 @@ pub proof fn when_a_confined_join_is_refused(root: Str, path: Str, style: Style)
   }
 
   climb_stays_visible(parts)
-  prove if is_relative { parsed.steps == walked([], parts, false) }
-  prove if is_relative and not climbs(parts) {
-    every step in parsed.steps { is_name(step) }
-  }
 }

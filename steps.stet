@@ -11,13 +11,14 @@ pub fn simplify(text: Str, separator: Ascii, is_anchored: Bool) -> List<Text> {
   var steps = List<Text>()
   for part in text.split(separator) {
     invariant 0 <= done <= parts.size and _rest.remaining() == parts[done..]
+
+    // The steps so far are what's left of the parts so far.
     invariant steps == walked([], parts[..done], is_anchored)
 
     take_step(edit steps, part, is_anchored)
     spec done += 1
   }
 
-  proof walk_stays_simplified([], parts, is_anchored)
   steps
 }
 
@@ -25,11 +26,7 @@ pub fn simplify(text: Str, separator: Ascii, is_anchored: Bool) -> List<Text> {
 pub fn follow(take start: List<Text>, more: [Text], is_anchored: Bool) -> List<Text> {
   claim result == walked(old start, more, is_anchored)
 
-  for at, step in more {
-    invariant start == walked(old start, more[..at], is_anchored)
-
-    take_step(edit start, step, is_anchored)
-  }
+  for step in more { take_step(edit start, step, is_anchored) }
 
   start
 }
@@ -46,6 +43,8 @@ fn take_step(edit steps: List<Text>, part: Str, is_anchored: Bool) {
     steps.push(part)
   }
 }
+
+// The claims are written in terms of these definitions, which are never compiled.
 
 pub spec fn is_name(part: [u8]) -> Bool { part != "" and part != "." and part != ".." }
 

@@ -6,8 +6,6 @@ proof fn parts_become_steps(text: [u8], style: Style, is_anchored: Bool) {
   spec parts = text.parts(style.separator)
   claim have_no_separators(walked([], parts, is_anchored), style)
 
-  walks.parts_lack(text, style.separator, '/')
-  walks.parts_lack(text, style.separator, style.separator)
   walks.walk_adds_no_byte([], parts, is_anchored, '/')
   walks.walk_adds_no_byte([], parts, is_anchored, style.separator)
 }

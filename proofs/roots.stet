@@ -9,6 +9,7 @@ pub spec fn is_padded(rest: [u8], steps: [u8], separator: u8) -> Bool {
     or (rest == "." and steps == "")
 }
 
+// No steps can be mistaken for part of the root that they're written after.
 pub proof fn root_reads_back(root: Root, steps: Str, style: Style) {
   require root.suits(style), has_own_separators(steps, style)
   require steps.size == 0 or steps[0] != style.separator

@@ -25,22 +25,18 @@ pub proof fn walk_in_two(start: [[u8]], first: [[u8]], second: [[u8]], is_anchor
 
   if second.size > 0 {
     walk_in_two(start, first, second[..second.size - 1], is_anchored)
-    prove (first + second)[..first.size + second.size - 1] == first + second[..second.size - 1]
   }
 }
 
+// Steps that are already simplified are added as they are.
 pub proof fn walk_down(start: [[u8]], parts: [[u8]], is_anchored: Bool) {
   require are_simplified(start + parts, is_anchored)
   claim walked(start, parts, is_anchored) == start + parts
 
-  if parts.size > 0 {
-    spec before = start + parts[..parts.size - 1]
-    prove every i in 0..before.size { before[i] == (start + parts)[i] }
-    walk_down(start, parts[..parts.size - 1], is_anchored)
-    prove (start + parts)[before.size] == parts[parts.size - 1]
-  }
+  if parts.size > 0 { walk_down(start, parts[..parts.size - 1], is_anchored) }
 }
 
+// Each ".." removes one name.
 proof fn walk_up(start: [[u8]], parts: [[u8]], is_anchored: Bool) {
   require parts.size <= start.size, every part in parts { part == ".." }
   require every i in start.size - parts.size..start.size { start[i] != ".." }
@@ -60,7 +56,6 @@ pub proof fn walk_route(base: [[u8]], target: [[u8]], common: Int, ups: [[u8]], 
 
   walk_in_two(base, ups, target[common..], is_anchored)
   walk_up(base, ups, is_anchored)
-  prove base[..common] + target[common..] == target
   walk_down(base[..common], target[common..], is_anchored)
 }
 
@@ -80,21 +75,6 @@ pub proof fn joined_lacks(steps: [[u8]], separator: u8, byte: u8) {
   if steps.size > 1 { joined_lacks(steps[..steps.size - 1], separator, byte) }
 }
 
-proof fn joined_splits_back(steps: [[u8]], separator: u8) {
-  require steps.size > 0, every step in steps { step != "" and not step.has(separator) }
-
-  spec text = steps.join([separator])
-  claim text.parts(separator) == steps
-  claim text.size > 0 and text[0] != separator
-
-  last = steps[steps.size - 1]
-  parts_one(last, separator)
-  if steps.size > 1 {
-    joined_splits_back(steps[..steps.size - 1], separator)
-    parts_join(steps[..steps.size - 1].join([separator]), separator, last)
-  }
-}
-
 pub proof fn steps_read_back(steps: [[u8]], separator: u8, is_anchored: Bool) {
   require are_simplified(steps, is_anchored), every step in steps { not step.has(separator) }
 
@@ -102,21 +82,16 @@ pub proof fn steps_read_back(steps: [[u8]], separator: u8, is_anchored: Bool) {
   claim walked([], text.parts(separator), is_anchored) == steps
   claim text.size == 0 or text[0] != separator
 
-  if steps.size > 0 {
-    joined_splits_back(steps, separator)
-    walk_down([], steps, is_anchored)
-  } else {
-    parts_one("", separator)
-  }
+  if steps.size > 0 { walk_down([], steps, is_anchored) }
 }
 
+// An empty part or a "." at the start of a text makes no difference.
 pub proof fn padding_is_skipped(padding: [u8], separator: u8, text: [u8], is_anchored: Bool) {
   require padding == "" or padding == ".", separator != '.'
   claim walked([], padding.parts(separator), is_anchored) == []
   claim walked([], (padding + [separator] + text).parts(separator), is_anchored)
     == walked([], text.parts(separator), is_anchored)
 
-  parts_join(padding, separator, text)
   walk_in_two([], [padding], text.parts(separator), is_anchored)
 }
 
@@ -130,8 +105,5 @@ pub proof fn climb_stays_visible(parts: [[u8]]) {
     before = parts[..parts.size - 1]
     climb_stays_visible(before)
     walk_stays_simplified([], before, false)
-    prove every done in 0..=before.size { before[..done] == parts[..done] }
-    prove parts[..parts.size] == parts
-    prove climbs(parts) == (climbs(before) or depth(parts) < 0)
   }
 }
