@@ -5,8 +5,14 @@ import ./roots { current_folder }
 import ./steps { climb_stays_visible, climbs, is_name }
 import ./unsafe_names { is_unsafe_name }
 
+pub proof fn only_network_and_device_paths_can_be_malformed(path: Str, style: Style) {
+  spec text = with_own_separators(path, style)
+  claim if style == :posix or not (text.starts_with(`\\`) or text.starts_with(`\??\`)) {
+    clean(path, style) succeeds
+  }
+}
+
 pub proof fn cleaning_twice_changes_nothing(path: Str, style: Style) {
-  claim if style == :posix { clean(path, style) succeeds }
   claim if clean(path, style) returns cleaned { clean(cleaned, style) == cleaned }
 
   if CleanPath.parse(path, style) returns parsed { reads_back(parsed, style) }
@@ -81,4 +87,11 @@ pub proof fn when_a_confined_join_is_refused(root: Str, path: Str, style: Style)
   }
 
   climb_stays_visible(parts)
+}
+
+// This is stated on the text, so that it doesn't depend on how roots are read.
+pub proof fn rooted_path_is_never_confined(root: Str, path: Str, style: Style) {
+  spec has_separator = path.size >= 1 and (path[0] == '/' or path[0] == style.separator)
+  spec has_drive = style == :windows and path.size >= 2 and path[0].is_letter() and path[1] == ':'
+  claim if has_separator or has_drive { confine(root, path, style) fails _ }
 }

@@ -33,7 +33,10 @@ pub BadRoot is Shown {
 // style's own.
 pub fn split_root(text: Str, style: Style) -> (Root, Str) fails BadRoot {
   proved require has_own_separators(text, style)
-  claim if style == :posix { succeeds }
+  claim if fails {
+    style == :windows and (text.starts_with(`\\`) or text.starts_with(`\??\`))
+  }
+
   claim if succeeds {
     result.0.suits(style) and has_own_separators(result.1, style)
   }
