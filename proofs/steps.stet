@@ -59,15 +59,6 @@ pub proof fn walk_route(base: [[u8]], target: [[u8]], common: Int, ups: [[u8]], 
   walk_down(base[..common], target[common..], is_anchored)
 }
 
-pub proof fn parts_lack(text: [u8], separator: u8, byte: u8) {
-  decreases text.size
-  require byte == separator or not text.has(byte)
-  claim every part in text.parts(separator) { not part.has(byte) }
-
-  end = text.find_or_end(separator)
-  if end < text.size { parts_lack(text[end + 1..], separator, byte) }
-}
-
 pub proof fn joined_lacks(steps: [[u8]], separator: u8, byte: u8) {
   require byte != separator, every step in steps { not step.has(byte) }
   claim not steps.join([separator]).has(byte)
