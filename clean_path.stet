@@ -46,6 +46,10 @@ pub fn CleanPath.parse(text: Str, style: Style) -> CleanPath {
 pub fn with_own_separators(text: Str, style: Style) -> Text {
   claim has_own_separators(result, style)
   claim if has_own_separators(text, style) { result == text }
+  claim result.size == text.size
+  claim every i in 0..text.size {
+    result[i] == if text[i] == '/' { style.separator } else { text[i] }
+  }
 
   if style == :windows { text.replace("/", `\`) } else { text }
 }

@@ -94,4 +94,9 @@ pub proof fn rooted_path_is_never_confined(root: Str, path: Str, style: Style) {
   spec has_separator = path.size >= 1 and (path[0] == '/' or path[0] == style.separator)
   spec has_drive = style == :windows and path.size >= 2 and path[0].is_letter() and path[1] == ':'
   claim if has_separator or has_drive { confine(root, path, style) fails _ }
+
+  // Any other path is taken to be relative.
+  claim if not has_separator and not has_drive {
+    CleanPath.parse(path, style).root == current_folder
+  }
 }
