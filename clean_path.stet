@@ -86,6 +86,7 @@ pub fn CleanPath.confined(take self, path: CleanPath, style: Style) -> CleanPath
     if is_unsafe_name(name, style) { fail :unsafe_name(name) }
   }
 
+  // Only names are left, so joining just appends them.
   proof walks.walk_down(@steps, path.steps, @root.is_anchored)
   @joined(path)
 }
