@@ -28,3 +28,7 @@
   so is a server or a share that's called `.` or `..`.
 - A confined join only judges the names that are left after cleaning, so `nul\..\a` is allowed. It
   trusts the names in its root.
+- The Windows devices are `con`, `prn`, `aux`, `nul`, `conin$`, `conout$`, and `com` or `lpt` with
+  one of `1` to `9`, `¹`, `²` or `³`. Their case, trailing spaces and extension make no difference.
+- An ordinary name, in rule 6, is any that README.md doesn't call unsafe. It needn't be one that a
+  system could create, so `a*b` and a name of any length are allowed.

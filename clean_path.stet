@@ -1,6 +1,7 @@
 // A path that has been taken apart and simplified.
 part proofs/clean_path
 
+import ./meaning { is_ordinary }
 import ./roots { Root, Style, current_folder, has_own_separators, split_root }
 import ./steps as walks { are_simplified, follow, is_name, simplify, walked }
 import ./unsafe_names { is_unsafe_name }
@@ -73,9 +74,10 @@ pub fn CleanPath.confined(take self, path: CleanPath, style: Style) -> CleanPath
   claim if succeeds { result == (old self).joined(path) }
   claim succeeds
     == (path.root == current_folder
-      and every step in path.steps { is_name(step) and not is_unsafe_name(step, style) })
+      and every step in path.steps { is_name(step) and is_ordinary(step, style) })
   claim if path.root != current_folder { fails :own_root }
   claim if path.root == current_folder and path.steps.has("..") { fails :above_root }
+  claim if fails :unsafe_name(name) { path.steps.has(name) and not is_ordinary(name, style) }
 
   if path.root != current_folder { fail :own_root }
 

@@ -168,6 +168,43 @@ test "a confined join allows the names that only resemble those" {
   expect confine(`C:\out`, name, :windows) == "C:\\out\\{name}"
 }
 
+test "a confined join refuses every Windows device, however it's spelled" {
+  ports =
+    "1 2 3 4 5 6 7 8 9 ¹ ² ³".words().list().flat_map(number => ["com{number}", "lpt{number}"])
+  for device in ports + ["con", "prn", "aux", "nul", "conin$", "conout$"] {
+    for spelling in [device, device.upper_ascii(), device[..1].upper_ascii() + device[1..]] {
+      for ending in ["", " ", ".", ".txt", "  .tar.gz", ". a"] {
+        name = spelling + ending
+        expect confine(`C:\out`, name, :windows) fails :unsafe_name(refused) and refused == name
+      }
+
+      for name in ["{spelling}x", "{spelling} x.c", "{spelling}-1", " {spelling}", "x.{spelling}"] {
+        expect confine(`C:\out`, name, :windows) == "C:\\out\\{name}"
+      }
+    }
+  }
+}
+
+test "a name may have any byte but NUL, or in the Windows style, a colon or a question mark" {
+  for byte in 1..128 {
+    char = Char(u8(byte))
+    if char == '/' { continue }
+    name = "my{char}file.c"
+    expect confine("/out", name, :posix) == "/out/{name}"
+    if char is ':' | '?' {
+      expect confine(`C:\out`, name, :windows) fails :unsafe_name(_)
+    } else {
+      expect confine(`C:\out`, name, :windows) == "C:\\out\\{name}"
+    }
+  }
+}
+
+test "a confined join allows a name of any length" {
+  name = each("a", "é", "日本 ").repeat(each(41, 256, 40_000))
+  expect confine("/out", name, :posix) == "/out/{name}"
+  expect confine(`C:\out`, name, :windows) == "C:\\out\\{name}"
+}
+
 test "a confined join only judges the names that it adds" {
   expect confine(`C:\out`, `nul\..\a`, :windows) == `C:\out\a`
   expect confine(`C:\aux`, "a", :windows) == `C:\aux\a`

@@ -1,9 +1,9 @@
 // The laws of the package's public calls. This file is only here for its proofs.
 import ./clean_path { CleanPath, reads_back, with_own_separators }
+import ./meaning { is_ordinary }
 import ./pathclean { Escape, NoRoute, Style, clean, confine, join, relative }
 import ./roots { current_folder }
 import ./steps { climb_stays_visible, climbs, is_name }
-import ./unsafe_names { is_unsafe_name }
 
 pub proof fn only_network_and_device_paths_can_be_malformed(path: Str, style: Style) {
   spec text = with_own_separators(path, style)
@@ -56,7 +56,8 @@ pub proof fn different_drives_have_no_route(base: Str, target: Str) {
   claim relative(base, target, :windows) fails NoRoute.different_roots
 }
 
-// The text that's returned, when it's read again, is the root followed by nothing but safe names.
+// The text that's returned, when it's read again, is the root followed by nothing but ordinary
+// names.
 pub proof fn confined_path_is_beneath_root(root: Str, path: Str, style: Style) {
   require confine(root, path, style) succeeds
 
@@ -65,9 +66,7 @@ pub proof fn confined_path_is_beneath_root(root: Str, path: Str, style: Style) {
 
   claim confine(root, path, style) == join(root, path, style)
   claim inner.root == outer.root and outer.steps.is_prefix_of(inner.steps)
-  claim every name in inner.steps[outer.steps.size..] {
-    is_name(name) and not is_unsafe_name(name, style)
-  }
+  claim every name in inner.steps[outer.steps.size..] { is_name(name) and is_ordinary(name, style) }
 
   reads_back(outer.confined(CleanPath.parse(path, style), style), style)
 }
@@ -82,8 +81,7 @@ pub proof fn when_a_confined_join_is_refused(root: Str, path: Str, style: Style)
   claim if not is_relative { confine(root, path, style) fails Escape.own_root }
   claim if is_relative and climbs(parts) { confine(root, path, style) fails Escape.above_root }
   claim if is_relative and not climbs(parts) {
-    (confine(root, path, style) succeeds)
-      == every name in parsed.steps { not is_unsafe_name(name, style) }
+    (confine(root, path, style) succeeds) == every name in parsed.steps { is_ordinary(name, style) }
   }
 
   climb_stays_visible(parts)

@@ -1,7 +1,12 @@
 // Recognizes the names that look as if they're inside a folder, but may lead somewhere else.
+part proofs/unsafe_names
+
+import ./meaning { is_device, is_ignored, is_ordinary, names_a_device }
 import ./roots { Style }
 
 pub fn is_unsafe_name(name: Str, style: Style) -> Bool {
+  claim result == not is_ordinary(name, style)
+
   // A system call stops reading at a NUL, so it would take "..\0a" for "..".
   if name.has(0) { return true }
   if style == :posix { return false }
@@ -16,7 +21,11 @@ pub fn is_unsafe_name(name: Str, style: Style) -> Bool {
 
 // Windows finds these devices in every folder. Before Windows 11, an extension makes no difference.
 fn is_device_name(name: Str) -> Bool {
+  claim result == names_a_device(name)
+
   stem = name.cut('.').0.trim_end_chars(" ").upper_ascii()
+  proof only_the_stem_counts(name, stem.size)
+  proof case_is_ignored(name[..stem.size], stem)
   if stem is "CON" | "PRN" | "AUX" | "NUL" | "CONIN$" | "CONOUT$" { return true }
   number = stem.strip_prefix("COM") else stem.strip_prefix("LPT") else return false
   number is "1" | "2" | "3" | "4" | "5" | "6" | "7" | "8" | "9" | "¹" | "²" | "³"
