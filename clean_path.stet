@@ -1,7 +1,7 @@
 // A path that has been taken apart and simplified.
 part proofs/clean_path
 
-import ./meaning { is_ordinary }
+import ./meaning { Reading, is_ordinary, reading, with_backslashes }
 import ./roots { Root, Style, current_folder, has_own_separators, split_root }
 import ./steps as walks { are_simplified, follow, is_name, simplify, walked }
 import ./unsafe_names { is_unsafe_name }
@@ -37,8 +37,15 @@ pub Escape is Shown {
 pub fn CleanPath.parse(text: Str, style: Style) -> CleanPath {
   claim if style == :posix { succeeds }
   claim if succeeds { result.suits(style) }
+  claim succeeds == (reading(text, style) succeeds)
+  claim if fails problem { reading(text, style) fails problem }
+  claim if succeeds { result.simplifies(reading(text, style)) }
 
   uniform = with_own_separators(text, style)
+  prove if style == :windows {
+    with_backslashes(text) == uniform and with_backslashes(uniform) == uniform
+  }
+
   (root, rest) = split_root(uniform, style)
   proof parts_become_steps(rest, style, root.is_anchored)
   CleanPath { root, steps: simplify(rest, style.separator, root.is_anchored) }
@@ -118,6 +125,13 @@ pub fn CleanPath.route_to(self, target: CleanPath) -> CleanPath fails NoRoute {
 
 pub fn CleanPath.written(self, style: Style) -> Text {
   @root.written_before(@steps.join("{Char(style.separator)}"), style)
+}
+
+// Whether this has a path's root, and the steps that are left of its parts.
+pub spec fn CleanPath.simplifies(self, path: Reading) -> Bool {
+  @root.volume.spelling() == path.volume
+    and @root.is_anchored == path.is_absolute
+    and @steps == walked([], path.parts, path.is_absolute)
 }
 
 // Whether this path can be written in this style.

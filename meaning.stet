@@ -1,6 +1,50 @@
 // Says what a path's text means, in the terms that the claims use. None of this is compiled. It
 // calls none of the package's code, and has to stay that way, so that one slip can't change both.
-import ./roots { Style }
+import ./roots { BadRoot, Style }
+import ./steps { is_name }
+
+// A path as it was given, with nothing simplified. Its volume is spelled as in a clean path, so
+// it's like `C:` or `\\server\share`, or else empty. Its parts follow the volume.
+pub spec data Reading { volume: [u8], is_absolute: Bool, parts: [[u8]] }
+
+pub spec fn reading(path: [u8], style: Style) -> Reading fails BadRoot {
+  if style == :posix { return on_volume("", path, '/') }
+  text = with_backslashes(path)
+  if text.starts_with(`\??\`) { fail :device_path }
+  if text.starts_with(`\\`) { return on_share(text[2..].parts('\\')) }
+  if has_drive(text) {
+    return on_volume([text[0].upper_ascii(), ':'], text[2..], '\\')
+  }
+
+  on_volume("", text, '\\')
+}
+
+pub spec fn with_backslashes(path: [u8]) -> [u8] {
+  path.map(byte => if byte == '/' { '\\' } else { byte })
+}
+
+pub spec fn has_drive(path: [u8]) -> Bool {
+  path.size >= 2 and path[0].is_letter() and path[1] == ':'
+}
+
+spec fn on_volume(volume: [u8], rest: [u8], separator: u8) -> Reading {
+  Reading { volume, is_absolute: rest.starts_with([separator]), parts: rest.parts(separator) }
+}
+
+// The first part is the server, and the next that isn't empty is the share.
+pub spec fn on_share(parts: [[u8]]) -> Reading fails BadRoot {
+  server = parts.first() else fail :incomplete_share
+  if server == "?" or server == "." { fail :device_path }
+  rest = without_empty_start(parts[1..])
+  share = rest.first() else fail :incomplete_share
+  if not is_name(server) or not is_name(share) { fail :incomplete_share }
+  volume = `\\` + server.lower_ascii() + `\` + share.lower_ascii()
+  Reading { volume, is_absolute: true, parts: rest[1..] }
+}
+
+pub spec fn without_empty_start(parts: [[u8]]) -> [[u8]] {
+  if parts.size > 0 and parts[0] == "" { without_empty_start(parts[1..]) } else { parts }
+}
 
 // Whether a system would look for this name inside its folder, and nowhere else.
 pub spec fn is_ordinary(name: [u8], style: Style) -> Bool {

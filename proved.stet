@@ -1,6 +1,6 @@
 // The laws of the package's public calls. This file is only here for its proofs.
 import ./clean_path { CleanPath, reads_back, with_own_separators }
-import ./meaning { is_ordinary }
+import ./meaning { is_ordinary, reading }
 import ./pathclean { Escape, NoRoute, Style, clean, confine, join, relative }
 import ./roots { current_folder }
 import ./steps { climb_stays_visible, climbs, is_name }
@@ -10,6 +10,11 @@ pub proof fn only_network_and_device_paths_can_be_malformed(path: Str, style: St
   claim if style == :posix or not (text.starts_with(`\\`) or text.starts_with(`\??\`)) {
     clean(path, style) succeeds
   }
+}
+
+pub proof fn when_a_path_is_malformed(path: Str, style: Style) {
+  claim if reading(path, style) succeeds { clean(path, style) succeeds }
+  claim if reading(path, style) fails problem { clean(path, style) fails problem }
 }
 
 pub proof fn cleaning_twice_changes_nothing(path: Str, style: Style) {

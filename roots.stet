@@ -1,6 +1,8 @@
 // Reads and writes the start of a path, which says where its steps begin.
 part proofs/roots
 
+import ./meaning { Reading, on_share, reading }
+
 // How a path is written.
 pub table Style | separator: Ascii {
   posix         | '/'
@@ -41,6 +43,11 @@ pub fn split_root(text: Str, style: Style) -> (Root, Str) fails BadRoot {
     result.0.suits(style) and has_own_separators(result.1, style)
   }
 
+  claim succeeds == (reading(text, style) succeeds)
+  claim if fails problem { reading(text, style) fails problem }
+  claim if succeeds { is_split_of(reading(text, style), result.0, result.1, style) }
+
+  proof backslashes_stay(text)
   if style == :windows {
     if is_nt_device_path(text) { fail :device_path }
     if text.strip_prefix(`\\`) is some(rest) { return split_share(rest) }
@@ -58,12 +65,18 @@ fn split_share(text: Str) -> (Root, Str) fails BadRoot {
   proved require not text.has('/')
   claim if succeeds { result.0.suits(:windows) and not result.1.has('/') }
 
+  spec parts = text.parts('\\')
+  claim succeeds == (on_share(parts) succeeds)
+  claim if fails problem { on_share(parts) fails problem }
+  claim if succeeds { is_split_of(on_share(parts), result.0, result.1, :windows) }
+
   (server, after_server) = text.cut('\\')
 
   // Windows doesn't treat "." and ".." the same way in these, so a cleaned one could name another
   // file.
   if server == "?" or server == "." { fail :device_path }
 
+  proof share_follows_separators(after_server else "")
   (share, rest) = (after_server else "").trim_start_chars(`\`).cut('\\')
   if not is_name(server) or not is_name(share) { fail :incomplete_share }
   volume = Volume.share(server.lower_ascii(), share.lower_ascii())
@@ -95,6 +108,21 @@ pub fn Root.written_before(self, steps: Str, style: Style) -> Text {
       if text.is_empty() { "." } else { text }
     }
   }
+}
+
+pub spec fn Volume.spelling(self) -> [u8] {
+  match self {
+    :unnamed => ""
+    :drive(letter) => [letter, ':']
+    :share(server, share) => `\\` + server.bytes + `\` + share.bytes
+  }
+}
+
+// Whether a root and the text after it say the same as a path does.
+pub spec fn is_split_of(path: Reading, root: Root, rest: [u8], style: Style) -> Bool {
+  root.volume.spelling() == path.volume
+    and root.is_anchored == path.is_absolute
+    and (rest.parts(style.separator) == path.parts or (rest == "" and path.parts == []))
 }
 
 pub spec fn has_own_separators(text: [u8], style: Style) -> Bool {

@@ -25,3 +25,19 @@ pub proof fn root_reads_back(root: Root, steps: Str, style: Style) {
     prove (share + `\` + steps).cut('\\') == (share.bytes, some(steps.bytes))
   }
 }
+
+proof fn backslashes_stay(text: [u8]) {
+  claim if not text.has('/') { meaning.with_backslashes(text) == text }
+}
+
+// Trimming separators from a text drops the empty parts at its start.
+proof fn share_follows_separators(text: [u8]) {
+  spec trimmed = text.trim_start_chars(`\`)
+  claim meaning.without_empty_start(text.parts('\\'))
+    == if trimmed == "" { [] } else { trimmed.parts('\\') }
+
+  if text.starts_with(`\`) {
+    share_follows_separators(text[1..])
+    prove text[1..].trim_start_chars(`\`) == trimmed
+  }
+}
