@@ -46,6 +46,14 @@ pub spec fn without_empty_start(parts: [[u8]]) -> [[u8]] {
   if parts.size > 0 and parts[0] == "" { without_empty_start(parts[1..]) } else { parts }
 }
 
+pub spec fn is_network_path(path: [u8]) -> Bool { with_backslashes(path).starts_with(`\\`) }
+
+// The first two things that a Windows path names, in lower case. This doesn't depend on `reading`.
+pub spec fn server_and_share(path: [u8]) -> ([u8], [u8]) {
+  names = with_backslashes(path).parts('\\').filter(part => part != "")
+  if names.size < 2 { ("", "") } else { (names[0].lower_ascii(), names[1].lower_ascii()) }
+}
+
 // Whether a system would look for this name inside its folder, and nowhere else.
 pub spec fn is_ordinary(name: [u8], style: Style) -> Bool {
   match style {

@@ -102,6 +102,14 @@ test "paths with different roots have no route" {
   expect relative("{roots[base]}x", "{roots[target]}x", :windows) fails :different_roots
 }
 
+test "shares match only if both their names do, apart from the case of ASCII letters" {
+  expect relative(`\\Büro-1\My Files\a`, "//büro-1//MY FILES/b", :windows) == `..\b`
+
+  other = each(`\\ab\cé2`, `\\ab\c`, `\\a\bcé`, `\\cé\ab`, `\\ab\cÉ`, `\\ab.\cé`, `\ab\cé`)
+  expect relative(`\\ab\cé`, other, :windows) fails :different_roots
+  expect relative(other, `\\ab\cé`, :windows) fails :different_roots
+}
+
 test "there's no route back into a folder whose name isn't known" {
   expect relative("..", "a", :posix) fails :unknown_folder
   expect relative("../../a", "../a", :posix) fails :unknown_folder

@@ -1,6 +1,8 @@
 // The laws of the package's public calls. This file is only here for its proofs.
+part proofs/proved
+
 import ./clean_path { CleanPath, reads_back, with_own_separators }
-import ./meaning { is_ordinary, reading }
+import ./meaning { is_network_path, is_ordinary, reading, server_and_share }
 import ./pathclean { Escape, NoRoute, Style, clean, confine, join, relative }
 import ./roots { current_folder }
 import ./steps { climb_stays_visible, climbs, is_name }
@@ -59,6 +61,24 @@ pub proof fn different_drives_have_no_route(base: Str, target: Str) {
   require target.size >= 2 and target[0].is_letter() and target[1] == ':'
   require base[0].lower_ascii() != target[0].lower_ascii()
   claim relative(base, target, :windows) fails NoRoute.different_roots
+}
+
+// This is stated on the text too.
+pub proof fn different_shares_have_no_route(base: Str, target: Str) {
+  require clean(base, :windows) succeeds, clean(target, :windows) succeeds
+  require is_network_path(base) or is_network_path(target)
+
+  spec is_one_share = is_network_path(base)
+    and is_network_path(target)
+    and server_and_share(base) == server_and_share(target)
+  claim if not is_one_share {
+    relative(base, target, :windows) fails NoRoute.different_roots
+  }
+
+  claim if is_one_share { relative(base, target, :windows) succeeds }
+
+  share_is_first_two_names(base)
+  share_is_first_two_names(target)
 }
 
 // The text that's returned, when it's read again, is the root followed by nothing but ordinary

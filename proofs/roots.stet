@@ -41,3 +41,13 @@ proof fn share_follows_separators(text: [u8]) {
     prove text[1..].trim_start_chars(`\`) == trimmed
   }
 }
+
+// A share's spelling shows where its server ends.
+pub proof fn share_reads_back(volume: [u8], server: [u8], share: [u8]) {
+  require volume == `\\` + server + `\` + share, not server.has('\\')
+  claim volume[2..].cut('\\') == (server, some(share))
+
+  prove volume[2..] == server + `\` + share
+
+  cut_join(server, '\\', share)
+}
