@@ -1,7 +1,7 @@
 // Says what a path's text means, in the terms that the claims use. None of this is compiled. It
 // calls none of the package's code, and has to stay that way, so that one slip can't change both.
 import ./roots { BadRoot, Style }
-import ./steps { is_name }
+import ./steps { is_name, walked }
 
 // A path as it was given, with nothing simplified. Its volume is spelled as in a clean path, so
 // it's like `C:` or `\\server\share`, or else empty. Its parts follow the volume.
@@ -44,6 +44,45 @@ pub spec fn on_share(parts: [[u8]]) -> Reading fails BadRoot {
 
 pub spec fn without_empty_start(parts: [[u8]]) -> [[u8]] {
   if parts.size > 0 and parts[0] == "" { without_empty_start(parts[1..]) } else { parts }
+}
+
+// The clean way to write a path.
+pub spec fn clean_text(path: Reading, style: Style) -> [u8] {
+  separator: [u8] = if style == :windows { `\` } else { "/" }
+  root = path.volume + if path.is_absolute { separator } else { "" }
+  steps = walked([], path.parts, path.is_absolute).join(separator)
+  text = root + steps
+  if text == "" { return "." }
+
+  // A "." keeps the first name from being read as a root.
+  if style == :windows and path.volume == "" and (has_drive(text) or text.starts_with(`\??\`)) {
+    return root + `.\` + steps
+  }
+
+  text
+}
+
+// A shell is on one volume at a time, and has a current folder on each.
+pub spec data Shell { volume: [u8], folders: SpecMap<[u8], [[u8]]> }
+
+// The names that lead from the top of a volume to the shell's current folder there.
+pub spec fn Shell.folder_on(self, volume: [u8]) -> [[u8]] { @folders.get(volume) else [] }
+
+// A folder, as its volume and the names that lead to it from the top.
+pub spec data Place { volume: [u8], names: [[u8]] }
+
+pub spec fn Shell.destination(self, path: Reading) -> Place {
+  volume = if path.volume == "" { @volume } else { path.volume }
+  start = if path.is_absolute { [] } else { @folder_on(volume) }
+  Place { volume, names: followed(start, path.parts) }
+}
+
+// Goes up or down one folder at a time. Unlike `walked`, this simplifies nothing.
+pub spec fn followed(start: [[u8]], parts: [[u8]]) -> [[u8]] {
+  part = parts.last() else return start
+  here = followed(start, parts[..parts.size - 1])
+  if part == "" or part == "." { return here }
+  if part == ".." { here[..max(here.size - 1, 0)] } else { here + [part] }
 }
 
 pub spec fn is_network_path(path: [u8]) -> Bool { with_backslashes(path).starts_with(`\\`) }

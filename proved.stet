@@ -2,10 +2,14 @@
 part proofs/proved
 
 import ./clean_path { CleanPath, reads_back, with_own_separators }
-import ./meaning { is_network_path, is_ordinary, reading, server_and_share }
+import ./meaning {
+  Reading, Shell, followed, clean_text, is_network_path, is_ordinary, reading, server_and_share,
+}
 import ./pathclean { Escape, NoRoute, Style, clean, confine, join, relative }
 import ./roots { current_folder }
-import ./steps { climb_stays_visible, climbs, is_name }
+import ./steps {
+  are_simplified, climb_stays_visible, climbs, is_name, walk_stays_simplified, walked,
+}
 
 pub proof fn only_network_and_device_paths_can_be_malformed(path: Str, style: Style) {
   spec text = with_own_separators(path, style)
@@ -17,6 +21,28 @@ pub proof fn only_network_and_device_paths_can_be_malformed(path: Str, style: St
 pub proof fn when_a_path_is_malformed(path: Str, style: Style) {
   claim if reading(path, style) succeeds { clean(path, style) succeeds }
   claim if reading(path, style) fails problem { clean(path, style) fails problem }
+}
+
+pub proof fn what_clean_returns(path: Str, style: Style) {
+  claim if reading(path, style) returns given { clean(path, style) == clean_text(given, style) }
+
+  prove "{Char(style.separator)}".bytes == [style.separator]
+}
+
+// This holds wherever the shell starts, and doesn't depend on the rules for simplifying.
+pub proof fn cleaned_path_leads_to_same_place(path: Str, style: Style, shell: Shell) {
+  require clean(path, style) succeeds
+
+  spec given = reading(path, style)
+  spec cleaned = reading(clean(path, style), style)
+
+  claim cleaned.volume == given.volume and cleaned.is_absolute == given.is_absolute
+  claim shell.destination(cleaned) == shell.destination(given)
+
+  parsed = CleanPath.parse(path, style)
+  reads_back(parsed, style)
+  same_destination(parsed, given, shell)
+  same_destination(parsed, cleaned, shell)
 }
 
 pub proof fn cleaning_twice_changes_nothing(path: Str, style: Style) {

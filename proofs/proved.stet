@@ -33,3 +33,33 @@ proof fn empty_start_has_no_name(parts: [[u8]]) {
     prove parts == [parts[0]] + parts[1..]
   }
 }
+
+spec fn as_reading(path: CleanPath) -> Reading {
+  Reading {
+    volume: path.root.volume.spelling(),
+    is_absolute: path.root.is_anchored,
+    parts: path.steps,
+  }
+}
+
+proof fn same_destination(simplified: CleanPath, path: Reading, shell: Shell) {
+  require simplified.simplifies(path)
+  claim shell.destination(as_reading(simplified)) == shell.destination(path)
+
+  volume = shell.destination(path).volume
+  start = if path.is_absolute { [] } else { shell.folder_on(volume) }
+  walk_leads_to_same_folder(start, [], path.parts, path.is_absolute)
+}
+
+// Simplifying some parts onto the end of `steps` doesn't change where they lead.
+proof fn walk_leads_to_same_folder(start: [[u8]], steps: [[u8]], parts: [[u8]], is_anchored: Bool) {
+  require are_simplified(steps, is_anchored), not is_anchored or start == []
+  claim followed(start, walked(steps, parts, is_anchored))
+    == followed(followed(start, steps), parts)
+
+  if parts.size > 0 {
+    before = parts[..parts.size - 1]
+    walk_leads_to_same_folder(start, steps, before, is_anchored)
+    walk_stays_simplified(steps, before, is_anchored)
+  }
+}
