@@ -10,10 +10,13 @@
   match, since cleaning gives their ASCII letters one case.
 - **What about Windows device paths,** which begin with `\\?\`, `\\.\` or `\??\`? The spec names only
   roots, drives and shares, and Windows reads these by other rules, so they're refused.
+- **Where does `C:b` lead from a base that names no drive,** such as `a` or `\a`? The text doesn't
+  say whether the base is on that drive. It's taken to be on another, so the join gives `C:b`.
 - **Can one call mix styles?** No, its paths share one. The Windows style reads both kinds of slash.
 
 ## Rules that must always hold
-1. A cleaned path leads to the same place as the path that I gave, from the same root.
+1. A cleaned path leads to the same place as the path that I gave, from the same root. A join leads
+   where following the base and then the path does.
 2. Cleaning a clean path changes nothing.
 3. Joining a base to the route computed from it gives the cleaned target.
 4. Paths on different drives or shares have no route.

@@ -64,6 +64,15 @@ pub fn with_own_separators(text: Str, style: Style) -> Text {
 
 // Returns where `path` leads, if this is the current folder.
 pub fn CleanPath.joined(take self, path: CleanPath) -> CleanPath {
+  spec stays_on_volume = path.root.volume == :unnamed or path.root.volume == (old @root).volume
+  claim result.root.volume == if stays_on_volume { (old @root).volume } else { path.root.volume }
+  claim if stays_on_volume and not path.root.is_anchored {
+    result.root == old @root
+      and result.steps == walked(old @steps, path.steps, (old @root).is_anchored)
+  } else {
+    result.root.is_anchored == path.root.is_anchored and result.steps == path.steps
+  }
+
   if path.root.volume != :unnamed and path.root.volume != @root.volume { return path }
   if path.root.is_anchored {
     return CleanPath { root: Root { volume: @root.volume, is_anchored: true }, steps: path.steps }

@@ -62,19 +62,34 @@ pub spec fn clean_text(path: Reading, style: Style) -> [u8] {
   text
 }
 
-// A shell is on one volume at a time, and has a current folder on each.
-pub spec data Shell { volume: [u8], folders: SpecMap<[u8], [[u8]]> }
-
-// The names that lead from the top of a volume to the shell's current folder there.
-pub spec fn Shell.folder_on(self, volume: [u8]) -> [[u8]] { @folders.get(volume) else [] }
+// One path after another, with nothing simplified.
+pub spec fn combined(base: Reading, path: Reading) -> Reading {
+  if path.volume != "" and path.volume != base.volume { return path }
+  if path.is_absolute { return Reading { ..path, volume: base.volume } }
+  Reading { ..base, parts: base.parts + path.parts }
+}
 
 // A folder, as its volume and the names that lead to it from the top.
 pub spec data Place { volume: [u8], names: [[u8]] }
+
+// A shell is on one volume at a time. Its current folder on each is the last that it visited there,
+// and the latest visit is listed first.
+pub spec data Shell { volume: [u8], visited: [Place] }
+
+pub spec fn Shell.folder_on(self, volume: [u8]) -> [[u8]] {
+  at = @visited.find_where(place => place.volume == volume) else return []
+  @visited[at].names
+}
 
 pub spec fn Shell.destination(self, path: Reading) -> Place {
   volume = if path.volume == "" { @volume } else { path.volume }
   start = if path.is_absolute { [] } else { @folder_on(volume) }
   Place { volume, names: followed(start, path.parts) }
+}
+
+pub spec fn Shell.after(self, path: Reading) -> Shell {
+  place = @destination(path)
+  Shell { volume: place.volume, visited: [place] + @visited }
 }
 
 // Goes up or down one folder at a time. Unlike `walked`, this simplifies nothing.

@@ -67,6 +67,7 @@ test join {
   `C:\a`, "D:b", :windows               => "D:b"
   "C:", "a", :windows                   => "C:a"
   "C:a", `\b`, :windows                 => `C:\b`
+  "a", "C:b", :windows                  => "C:b"
   `\a`, "C:b", :windows                 => "C:b"
   `C:\a`, "//host/share", :windows      => `\\host\share\`
   `\\host\share\a`, `\b`, :windows      => `\\host\share\b`

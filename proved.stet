@@ -3,11 +3,12 @@ part proofs/proved
 
 import ./clean_path { CleanPath, reads_back, with_own_separators }
 import ./meaning {
-  Reading, Shell, followed, clean_text, is_network_path, is_ordinary, reading, server_and_share,
+  Reading, Shell, followed, clean_text, combined, is_network_path, is_ordinary, reading,
+  server_and_share,
 }
 import ./pathclean { Escape, NoRoute, Style, clean, confine, join, relative }
 import ./roots { current_folder }
-import ./steps {
+import ./steps as walks {
   are_simplified, climb_stays_visible, climbs, is_name, walk_stays_simplified, walked,
 }
 
@@ -49,6 +50,57 @@ pub proof fn cleaning_twice_changes_nothing(path: Str, style: Style) {
   claim if clean(path, style) returns cleaned { clean(cleaned, style) == cleaned }
 
   if CleanPath.parse(path, style) returns parsed { reads_back(parsed, style) }
+}
+
+pub proof fn what_join_returns(base: Str, path: Str, style: Style) {
+  claim if reading(base, style) returns first and reading(path, style) returns second {
+    join(base, path, style) == clean_text(combined(first, second), style)
+  }
+
+  claim if join(base, path, style) returns joined { clean(joined, style) == joined }
+
+  claim if reading(base, style) fails problem { join(base, path, style) fails problem }
+  claim if reading(base, style) succeeds and reading(path, style) fails problem {
+    join(base, path, style) fails problem
+  }
+
+  prove "{Char(style.separator)}".bytes == [style.separator]
+
+  if CleanPath.parse(base, style) returns from and CleanPath.parse(path, style) returns to {
+    joining_simplifies(from, to, reading(base, style), reading(path, style), style)
+    reads_back(from.joined(to), style)
+  }
+}
+
+// A join leads where a shell gets to by following one path and then the other.
+pub proof fn join_leads_to_same_place(base: Str, path: Str, style: Style, shell: Shell) {
+  require join(base, path, style) succeeds
+
+  spec first = reading(base, style)
+  spec second = reading(path, style)
+
+  // Joining `C:b` to `a` gives `C:b`, since no text says whether `a` is on that drive.
+  spec is_drive_unknown = first.volume == ""
+    and second.volume == shell.volume
+    and second.volume != ""
+    and not second.is_absolute
+
+  claim if not is_drive_unknown {
+    shell.destination(reading(join(base, path, style), style))
+      == shell.after(first).destination(second)
+  }
+
+  from = CleanPath.parse(base, style)
+  to = CleanPath.parse(path, style)
+  joining_simplifies(from, to, first, second, style)
+  reads_back(from.joined(to), style)
+  same_destination(from.joined(to), combined(first, second), shell)
+  same_destination(from.joined(to), reading(join(base, path, style), style), shell)
+  follow_in_two(
+    if first.is_absolute { [] } else { shell.folder_on(shell.destination(first).volume) },
+    first.parts,
+    second.parts,
+  )
 }
 
 pub proof fn route_leads_to_target(base: Str, target: Str, style: Style) {

@@ -63,3 +63,29 @@ proof fn walk_leads_to_same_folder(start: [[u8]], steps: [[u8]], parts: [[u8]], 
     walk_stays_simplified(steps, before, is_anchored)
   }
 }
+
+proof fn follow_in_two(start: [[u8]], first: [[u8]], second: [[u8]]) {
+  claim followed(start, first + second) == followed(followed(start, first), second)
+
+  if second.size > 0 { follow_in_two(start, first, second[..second.size - 1]) }
+}
+
+// Simplifying two paths before they're joined makes no difference.
+proof fn joining_simplifies(
+  base: CleanPath,
+  path: CleanPath,
+  first: Reading,
+  second: Reading,
+  style: Style,
+) {
+  require base.simplifies(first), base.suits(style), path.simplifies(second), path.suits(style)
+  claim base.joined(path).simplifies(combined(first, second))
+  claim base.joined(path).suits(style)
+
+  is_anchored = first.is_absolute
+  roots.spelling_identifies(base.root, path.root, style)
+  walks.walk_in_two([], first.parts, second.parts, is_anchored)
+  walks.walk_simplified(base.steps, second.parts, is_anchored)
+  walks.walk_adds_no_byte(base.steps, path.steps, is_anchored, '/')
+  walks.walk_adds_no_byte(base.steps, path.steps, is_anchored, style.separator)
+}

@@ -42,6 +42,20 @@ proof fn share_follows_separators(text: [u8]) {
   }
 }
 
+// Different volumes are spelled differently.
+pub proof fn spelling_identifies(first: Root, second: Root, style: Style) {
+  require first.suits(style), second.suits(style)
+  claim (first.volume.spelling() == second.volume.spelling()) == (first.volume == second.volume)
+
+  if first.volume is :share(server, share) {
+    share_reads_back(first.volume.spelling(), server, share)
+  }
+
+  if second.volume is :share(server, share) {
+    share_reads_back(second.volume.spelling(), server, share)
+  }
+}
+
 // A share's spelling shows where its server ends.
 pub proof fn share_reads_back(volume: [u8], server: [u8], share: [u8]) {
   require volume == `\\` + server + `\` + share, not server.has('\\')

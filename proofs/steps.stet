@@ -28,6 +28,18 @@ pub proof fn walk_in_two(start: [[u8]], first: [[u8]], second: [[u8]], is_anchor
   }
 }
 
+// Following what's left of a relative path is the same as following all of it.
+pub proof fn walk_simplified(start: [[u8]], parts: [[u8]], is_anchored: Bool) {
+  require are_simplified(start, is_anchored)
+  claim walked(start, walked([], parts, false), is_anchored) == walked(start, parts, is_anchored)
+
+  if parts.size > 0 {
+    before = parts[..parts.size - 1]
+    walk_simplified(start, before, is_anchored)
+    walk_stays_simplified([], before, false)
+  }
+}
+
 // Steps that are already simplified are added as they are.
 pub proof fn walk_down(start: [[u8]], parts: [[u8]], is_anchored: Bool) {
   require are_simplified(start + parts, is_anchored)
