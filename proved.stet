@@ -3,8 +3,8 @@ part proofs/proved
 
 import ./clean_path { CleanPath, reads_back, with_own_separators }
 import ./meaning {
-  Reading, Shell, followed, clean_text, combined, is_network_path, is_ordinary, reading,
-  server_and_share,
+  Reading, Shell, clean_text, combined, followed, is_network_path, is_ordinary, reading,
+  server_and_share, with_backslashes,
 }
 import ./pathclean { Escape, NoRoute, Style, clean, confine, join, relative }
 import ./roots { current_folder }
@@ -172,6 +172,43 @@ pub proof fn confined_path_is_beneath_root(root: Str, path: Str, style: Style) {
   claim every name in inner.steps[outer.steps.size..] { is_name(name) and is_ordinary(name, style) }
 
   reads_back(outer.confined(CleanPath.parse(path, style), style), style)
+}
+
+// A shell that follows the result ends in the root's folder or beneath it, wherever it starts.
+pub proof fn confined_path_leads_beneath_root(root: Str, path: Str, style: Style, shell: Shell) {
+  require confine(root, path, style) succeeds
+
+  spec outer = shell.destination(reading(root, style))
+  spec inner = shell.destination(reading(confine(root, path, style), style))
+
+  claim inner.volume == outer.volume and outer.names.is_prefix_of(inner.names)
+  claim every name in inner.names[outer.names.size..] { is_ordinary(name, style) }
+
+  from = CleanPath.parse(root, style)
+  to = CleanPath.parse(path, style)
+  confined = from.confined(to, style)
+  reads_back(confined, style)
+  same_destination(from, reading(root, style), shell)
+  same_destination(confined, reading(confine(root, path, style), style), shell)
+  start = if from.root.is_anchored { [] } else { shell.folder_on(outer.volume) }
+  follow_in_two(start, from.steps, to.steps)
+  follow_names(outer.names, to.steps)
+}
+
+// This is stated on the text, so that it doesn't depend on how the path is read or simplified.
+pub proof fn ordinary_path_is_never_refused(root: Str, path: Str, style: Style) {
+  spec parts = if style == :windows { with_backslashes(path).parts('\\') } else { path.parts('/') }
+
+  require clean(root, style) succeeds
+  require path == "" or parts[0] != ""
+  require every part in parts { not is_name(part) or is_ordinary(part, style) }
+  require not climbs(parts)
+
+  claim confine(root, path, style) succeeds
+
+  rooted_path_is_never_confined(root, path, style)
+  climb_stays_visible(parts)
+  walks.walk_adds_no_name(parts, false)
 }
 
 pub proof fn when_a_confined_join_is_refused(root: Str, path: Str, style: Style) {

@@ -70,6 +70,13 @@ proof fn follow_in_two(start: [[u8]], first: [[u8]], second: [[u8]]) {
   if second.size > 0 { follow_in_two(start, first, second[..second.size - 1]) }
 }
 
+proof fn follow_names(start: [[u8]], names: [[u8]]) {
+  require every name in names { is_name(name) }
+  claim followed(start, names) == start + names
+
+  if names.size > 0 { follow_names(start, names[..names.size - 1]) }
+}
+
 // Simplifying two paths before they're joined makes no difference.
 proof fn joining_simplifies(
   base: CleanPath,

@@ -19,6 +19,12 @@ pub proof fn walk_adds_no_byte(start: [[u8]], parts: [[u8]], is_anchored: Bool, 
   }
 }
 
+pub proof fn walk_adds_no_name(parts: [[u8]], is_anchored: Bool) {
+  claim every step in walked([], parts, is_anchored) { parts.has(step) }
+
+  if parts.size > 0 { walk_adds_no_name(parts[..parts.size - 1], is_anchored) }
+}
+
 pub proof fn walk_in_two(start: [[u8]], first: [[u8]], second: [[u8]], is_anchored: Bool) {
   claim walked(start, first + second, is_anchored)
     == walked(walked(start, first, is_anchored), second, is_anchored)
