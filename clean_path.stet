@@ -120,6 +120,15 @@ pub fn CleanPath.route_to(self, target: CleanPath) -> CleanPath fails NoRoute {
     every step in result.steps { step == ".." or target.steps.has(step) }
   }
 
+  // It only climbs as far as it has to.
+  claim if succeeds {
+    every shared in 0..=min(@steps.size, target.steps.size) {
+      if @steps[..shared] == target.steps[..shared] {
+        result.steps.size <= @steps.size + target.steps.size - 2 * shared
+      }
+    }
+  }
+
   if @root != target.root { fail :different_roots }
   common = @steps.common_prefix(target.steps).size
 

@@ -118,6 +118,25 @@ pub proof fn route_leads_to_target(base: Str, target: Str, style: Style) {
   }
 }
 
+// No other relative path with fewer steps leads to the target.
+pub proof fn route_is_shortest(base: Str, target: Str, other: Str, style: Style) {
+  require relative(base, target, style) succeeds
+  require join(base, other, style) == clean(target, style)
+  require CleanPath.parse(other, style).root == current_folder
+
+  spec route = CleanPath.parse(relative(base, target, style), style)
+  claim route.steps.size <= CleanPath.parse(other, style).steps.size
+
+  from = CleanPath.parse(base, style)
+  to = CleanPath.parse(target, style)
+  way = CleanPath.parse(other, style)
+  joining_simplifies(from, way, reading(base, style), reading(other, style), style)
+  reads_back(from.joined(way), style)
+  reads_back(to, style)
+  reads_back(from.route_to(to), style)
+  walks.walk_is_long_enough(from.steps, way.steps, from.root.is_anchored)
+}
+
 pub proof fn when_there_is_a_route(base: Str, target: Str, style: Style) {
   require CleanPath.parse(base, style) succeeds, CleanPath.parse(target, style) succeeds
 

@@ -77,6 +77,27 @@ pub proof fn walk_route(base: [[u8]], target: [[u8]], common: Int, ups: [[u8]], 
   walk_down(base[..common], target[common..], is_anchored)
 }
 
+// How many steps of `start` stay in place all the way through a walk.
+pub spec fn untouched(start: [[u8]], parts: [[u8]], is_anchored: Bool) -> Int {
+  if parts.size == 0 { return start.size }
+  min(
+    untouched(start, parts[..parts.size - 1], is_anchored),
+    walked(start, parts, is_anchored).size,
+  )
+}
+
+// It takes one part to remove each step, and one to add each.
+pub proof fn walk_is_long_enough(start: [[u8]], parts: [[u8]], is_anchored: Bool) {
+  spec end = walked(start, parts, is_anchored)
+  spec kept = untouched(start, parts, is_anchored)
+  claim 0 <= kept <= min(start.size, end.size) and start[..kept] == end[..kept]
+  claim parts.size >= start.size + end.size - 2 * kept
+
+  if parts.size > 0 {
+    walk_is_long_enough(start, parts[..parts.size - 1], is_anchored)
+  }
+}
+
 pub proof fn joined_lacks(steps: [[u8]], separator: u8, byte: u8) {
   require byte != separator, every step in steps { not step.has(byte) }
   claim not steps.join([separator]).has(byte)
