@@ -2,9 +2,9 @@
 // code with the package, and never simplifies a path.
 import pathclean { Style, clean, confine, join, relative }
 
-// The shell starts deeper than any test climbs, on a drive that no test names.
+// The shell starts deeper than any test climbs, on a volume that no path can name.
 data Shell {
-  volume: Text = "z:",
+  volume: Text = "home",
   folders: List<Text> = ["0", "1", "2", "3", "4", "5", "6", "7", "8", "9", "10", "11"],
   least_depth: Int = 12,
   has_jumped: Bool = false,
@@ -87,18 +87,20 @@ fn rooted_paths() -> List<Text> {
   roots.flat_map(root => steps.map(rest => root + rest))
 }
 
+fn check_clean(path: Str, style: Style) {
+  shell = reached(path, style) else {
+    expect clean(path, style) fails _
+    return
+  }
+
+  cleaned = clean(path, style)
+  expect reached(cleaned, style)?.place() == shell.place()
+  expect clean(cleaned, style) == cleaned
+}
+
 test "a cleaned path leads to the same place, and cleaning it again changes nothing" {
   style = each(Style.all)
-  for path in short_paths(5) {
-    shell = reached(path, style) else {
-      expect clean(path, style) fails _
-      continue
-    }
-
-    cleaned = clean(path, style)
-    expect reached(cleaned, style)?.place() == shell.place()
-    expect clean(cleaned, style) == cleaned
-  }
+  for path in short_paths(5) { check_clean(path, style) }
 }
 
 test "paths that lead to the same place from the same root are cleaned to the same text" {
@@ -111,18 +113,24 @@ test "paths that lead to the same place from the same root are cleaned to the sa
   }
 }
 
+fn check_join(base: Str, start: Shell, path: Str, style: Style) {
+  end = start.after(path, style) else {
+    expect join(base, path, style) fails _
+    return
+  }
+
+  joined = join(base, path, style)
+  expect reached(joined, style)?.place() == end.place()
+  expect clean(joined, style) == joined
+}
+
 test "a join leads where following one path and then the other does" {
   set_time_limit(120s)
   style = each(Style.all)
   paths = rooted_paths().filter(path => path.size < 9 or path.ends_with("/../")) + short_paths(2)
   for base in paths {
     start = reached(base, style) else continue
-    for path in paths {
-      end = start.after(path, style) else continue
-      joined = join(base, path, style)
-      expect reached(joined, style)?.place() == end.place()
-      expect clean(joined, style) == joined
-    }
+    for path in paths { check_join(base, start, path, style) }
   }
 }
 
@@ -152,30 +160,142 @@ test "there's a route whenever the paths name all of its folders, and it's the s
   }
 }
 
+fn check_confine(root: Str, start: Shell, path: Str, style: Style) {
+  alone = reached(path, style) else {
+    expect confine(root, path, style) fails _
+    return
+  }
+
+  if alone.has_jumped {
+    expect confine(root, path, style) fails :own_root
+  } else if alone.least_depth < 12 {
+    expect confine(root, path, style) fails :above_root
+  } else if alone.folders.first_where(name => is_odd(name, style)) is some(odd) {
+    expect confine(root, path, style) fails :unsafe_name(refused) and refused == odd
+  } else {
+    expect reached(confine(root, path, style), style)?.place()
+      == (start.volume, start.folders + alone.folders[12..])
+  }
+}
+
 test "a confined join is allowed just when it stays beneath its root" {
   set_time_limit(120s)
   style = each(Style.all)
   root = each("", "..", "/", "/a/a", "c:", `C:\a`, "//host/a")
   start = reached(root, style) else panic("a bad root")
-  for path in short_paths(4) {
-    alone = reached(path, style) else {
-      expect confine(root, path, style) fails _
-      continue
-    }
+  for path in short_paths(4) { check_confine(root, start, path, style) }
+}
 
-    if alone.has_jumped {
-      expect confine(root, path, style) fails :own_root
-    } else if alone.least_depth < 12 {
-      expect confine(root, path, style) fails :above_root
-    } else if style == :windows and alone.folders.any(is_odd_on_windows) {
-      expect confine(root, path, style) fails :unsafe_name(_)
-    } else {
-      expect reached(confine(root, path, style), style)?.place()
-        == (start.volume, start.folders + alone.folders[12..])
+const devices = """
+  con prn aux nul conin$ conout$
+  com1 com2 com3 com4 com5 com6 com7 com8 com9 com¹ com² com³
+  lpt1 lpt2 lpt3 lpt4 lpt5 lpt6 lpt7 lpt8 lpt9 lpt¹ lpt² lpt³
+  """
+
+fn is_odd(name: Str, style: Style) -> Bool {
+  if name.has(0) { return true }
+  style == :windows
+    and (name.has(':')
+      or name.has('?')
+      or name.chars.all(char => char is '.' | ' ')
+      or devices.words().has(name.lower_ascii().cut('.').0.trim_end_chars(" ")))
+}
+
+// Names as people write them, and some that only look like a separator, a dot or a drive.
+const names: List<Text> = [
+  "My Documents",
+  "my-file.c",
+  " a",
+  "a ",
+  "a.",
+  ".git",
+  "~",
+  "%2e%2e",
+  "a\tb",
+  "a\nb",
+  "É",
+  "é",
+  "e\u{301}",
+  "日本語",
+  "🙂",
+  "é:",
+  "．．",
+  "a\u{ff0f}b",
+  "a\u{ff3c}b",
+  ". ",
+  ".. ",
+  "Com5.log",
+  "a\0b",
+  "a-very-long-name-".repeat(20),
+]
+
+const starts: List<Text> = [
+  "",
+  "/",
+  "../",
+  "c:",
+  `D:\`,
+  "//Büro 1/My Files/",
+  `\\büro 1\\my files\`,
+]
+
+test "each call agrees with the shell on names with spaces, punctuation and other scripts" {
+  set_time_limit(120s)
+  style = each(Style.all)
+  for first in names {
+    for root in starts.map(start => start + first) {
+      start = reached(root, style) else panic("a bad root")
+      for name in names {
+        for path in [name, "{name}//./{first}/", "{first}/..\\{name}", "../{name}"] {
+          check_clean("{root}/{path}", style)
+          check_join(root, start, path, style)
+          check_confine(root, start, path, style)
+        }
+      }
     }
   }
 }
 
-fn is_odd_on_windows(name: Text) -> Bool {
-  name.has(':') or name.has('?') or name.replace(".", "").is_blank()
+// Random text seldom has the shape of a path, so it's mixed with pieces that do.
+type Piece = up | here | empty | listed(u8) | other(Text)
+data Sample { start: u8, pieces: List<(Piece, Bool)> }
+
+fn Sample.text(self) -> Text {
+  var text = starts[Int(@start) % starts.size]
+  for index, (piece, has_backslash) in @pieces {
+    if index > 0 {
+      text.add(if has_backslash { `\` } else { "/" })
+    }
+
+    text.add(match piece {
+      :up => ".."
+      :here => "."
+      :empty => ""
+      :listed(at) => names[Int(at) % names.size]
+      :other(other) => other
+    })
+  }
+
+  text
+}
+
+test "each call agrees with the shell on generated paths" (
+  first: Sample,
+  second: Sample,
+  style: Style,
+) {
+  base = first.text()
+  check_clean(base, style)
+  start = reached(base, style) else return
+  for path in [second.text(), Sample { ..second, start: 0 }.text()] {
+    check_join(base, start, path, style)
+    check_confine(base, start, path, style)
+
+    // A target that's reached without a jump always has a route.
+    end = start.after(path, style) else continue
+    if reached(path, style)?.has_jumped == false {
+      route = relative(base, join(base, path, style), style)
+      expect start.after(route, style)?.place() == end.place()
+    }
+  }
 }
