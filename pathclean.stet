@@ -30,12 +30,16 @@ pub type Escape = clean_path.Escape
 // resolved. A path with nothing left is ".". A Windows path gets backslashes, its drive in upper
 // case, and its server and share in lower case.
 pub fn clean(path: Str, style: Style) -> Text fails BadRoot {
+  claim terminates
+
   CleanPath.parse(path, style).written(style)
 }
 
 // Returns the clean path that `path` leads to from the folder `base`. An absolute path replaces the
 // base, as does one on another drive, and `\a` keeps only the base's drive or share.
 pub fn join(base: Str, path: Str, style: Style) -> Text fails BadRoot {
+  claim terminates
+
   CleanPath.parse(base, style).joined(CleanPath.parse(path, style)).written(style)
 }
 
@@ -43,11 +47,15 @@ pub fn join(base: Str, path: Str, style: Style) -> Text fails BadRoot {
 // `base` to it gives exactly `clean(target)`, so names match only if their case does, even in the
 // Windows style.
 pub fn relative(base: Str, target: Str, style: Style) -> Text fails BadRoot | NoRoute {
+  claim terminates
+
   CleanPath.parse(base, style).route_to(CleanPath.parse(target, style)).written(style)
 }
 
 // Joins `path` to `root`, unless it would leave it. The result is the clean root itself or a path
 // beneath it. Use this, and not `join`, for a path that you don't trust.
 pub fn confine(root: Str, path: Str, style: Style) -> Text fails BadRoot | Escape {
+  claim terminates
+
   CleanPath.parse(root, style).confined(CleanPath.parse(path, style), style).written(style)
 }
