@@ -42,7 +42,6 @@ pub proof fn cleaned_path_leads_to_same_place(path: Str, style: Style, shell: Sh
 
   parsed = CleanPath.parse(path, style)
   reads_back(parsed, style)
-  same_destination(parsed, given, shell)
   same_destination(parsed, cleaned, shell)
 }
 

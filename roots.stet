@@ -47,7 +47,6 @@ pub fn split_root(text: Str, style: Style) -> (Root, Str) fails BadRoot {
   claim if fails problem { reading(text, style) fails problem }
   claim if succeeds { is_split_of(reading(text, style), result.0, result.1, style) }
 
-  proof backslashes_stay(text)
   if style == :windows {
     if is_nt_device_path(text) { fail :device_path }
     if text.strip_prefix(`\\`) is some(rest) { return split_share(rest) }

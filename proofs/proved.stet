@@ -28,10 +28,7 @@ proof fn empty_start_has_no_name(parts: [[u8]]) {
   claim meaning.without_empty_start(parts).filter(part => part != "")
     == parts.filter(part => part != "")
 
-  if parts.size > 0 {
-    empty_start_has_no_name(parts[1..])
-    prove parts == [parts[0]] + parts[1..]
-  }
+  if parts.size > 0 { empty_start_has_no_name(parts[1..]) }
 }
 
 spec fn as_reading(path: CleanPath) -> Reading {
@@ -90,7 +87,6 @@ proof fn joining_simplifies(
   claim base.joined(path).suits(style)
 
   is_anchored = first.is_absolute
-  roots.spelling_identifies(base.root, path.root, style)
   walks.walk_in_two([], first.parts, second.parts, is_anchored)
   walks.walk_simplified(base.steps, second.parts, is_anchored)
   walks.walk_adds_no_byte(base.steps, path.steps, is_anchored, '/')

@@ -19,15 +19,18 @@ pub proof fn root_reads_back(root: Root, steps: Str, style: Style) {
   claim split_root(text, style).0 == root
   claim is_padded(split_root(text, style).1, steps, style.separator)
 
-  if root.volume is :share(server, share) {
-    prove text[2..] == server + `\` + (share + `\` + steps)
-    prove text[2..].cut('\\') == (server.bytes, some(share + `\` + steps))
-    prove (share + `\` + steps).cut('\\') == (share.bytes, some(steps.bytes))
+  // With a step for each kind of root, this doesn't need the prover's longer search.
+  match root.volume {
+    :share(server, share) => {
+      prove text[2..] == server + `\` + (share + `\` + steps)
+      prove text[2..].cut('\\') == (server.bytes, some(share + `\` + steps))
+      prove (share + `\` + steps).trim_start_chars(`\`) == share + `\` + steps
+      prove (share + `\` + steps).cut('\\') == (share.bytes, some(steps.bytes))
+      prove split_root(text, style).1 == steps
+    }
+    :drive(_) => { prove split_root(text, style).1 == text[2..] }
+    :unnamed => { prove split_root(text, style).1 == text }
   }
-}
-
-proof fn backslashes_stay(text: [u8]) {
-  claim if not text.has('/') { meaning.with_backslashes(text) == text }
 }
 
 // Trimming separators from a text drops the empty parts at its start.
@@ -36,32 +39,11 @@ proof fn share_follows_separators(text: [u8]) {
   claim meaning.without_empty_start(text.parts('\\'))
     == if trimmed == "" { [] } else { trimmed.parts('\\') }
 
-  if text.starts_with(`\`) {
-    share_follows_separators(text[1..])
-    prove text[1..].trim_start_chars(`\`) == trimmed
-  }
-}
-
-// Different volumes are spelled differently.
-pub proof fn spelling_identifies(first: Root, second: Root, style: Style) {
-  require first.suits(style), second.suits(style)
-  claim (first.volume.spelling() == second.volume.spelling()) == (first.volume == second.volume)
-
-  if first.volume is :share(server, share) {
-    share_reads_back(first.volume.spelling(), server, share)
-  }
-
-  if second.volume is :share(server, share) {
-    share_reads_back(second.volume.spelling(), server, share)
-  }
+  if text.starts_with(`\`) { share_follows_separators(text[1..]) }
 }
 
 // A share's spelling shows where its server ends.
 pub proof fn share_reads_back(volume: [u8], server: [u8], share: [u8]) {
   require volume == `\\` + server + `\` + share, not server.has('\\')
   claim volume[2..].cut('\\') == (server, some(share))
-
-  prove volume[2..] == server + `\` + share
-
-  cut_join(server, '\\', share)
 }

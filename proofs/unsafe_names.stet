@@ -6,17 +6,6 @@ proof fn only_the_stem_counts(name: [u8], size: Int) {
   claim names_a_device(name) == is_device(name[..size].lower_ascii())
 
   prove is_ignored(name[size..])
-  prove every other in 0..=name.size {
-    if is_device(name[..other].lower_ascii()) and is_ignored(name[other..]) { other == size }
-  } by {
-    device_has_no_dot_or_space(name[..other])
-    prove name.find_or_end('.') == other + name[other..].find_or_end('.')
-  }
-}
-
-proof fn device_has_no_dot_or_space(word: [u8]) {
-  require is_device(word.lower_ascii())
-  claim word.size > 0 and every byte in word { byte != '.' and byte != ' ' }
 }
 
 proof fn case_is_ignored(word: [u8], upper: [u8]) {
