@@ -57,21 +57,35 @@ Cleaning never turns a name into a root, so `a\..\C:\b` becomes `.\C:\b`.
 | `Escape.unsafe_name(name)` | `confine` | A name has a NUL byte. Or, in the Windows style, it's a device such as `nul.txt`, has `:` or `?`, or is only dots and spaces |
 
 ## What's proved
-These hold for every text, in both styles. They're stated in proved.stet.
-- Cleaning a clean path changes nothing. Only a Windows path that begins with two separators or
-  `\??\` can fail to be cleaned.
-- A route is a clean relative path, and joining its base to it gives exactly the cleaned target.
-- Paths on different drives have no route. Paths with the same root have one, unless the base begins
-  with more `..` steps than the target.
-- What `confine` returns reads back as its root, followed only by names, none of which is `..`.
+These hold for every text, in both styles. They're stated in proved.stet, in the terms of
+meaning.stet, which defines roots, ordinary names and a shell without calling the package's code.
+- `clean` and `join` return exactly the text that those definitions give. They fail just when a
+  Windows root is malformed, with the reason in the table above.
+- A cleaned path has the same root, and leads a shell to the same folder, wherever it starts.
+- Cleaning a clean path changes nothing, and what `join` returns is clean.
+- A join leads a shell to the same folder as following the base and then the path does. The one
+  exception is a path like `C:b`, if the base names no drive or share and the shell is on `C:`.
+- A route is a clean relative path, and joining its base to it gives exactly the cleaned target. No
+  relative path with fewer steps does that.
+- Paths on different drives or shares have no route. Paths with the same root have one, unless the
+  base begins with more `..` steps than the target.
+- What `confine` returns is what `join` does, and reads back as its root, followed only by names,
+  none of which is `..` or unsafe. It leads a shell to the root's folder or beneath it.
 - `confine` refuses every path that begins with a separator or a drive, or that climbs above the
   root at any point. Under a well-formed root, it allows every other path that has no unsafe name.
+- The unsafe names are exactly those in the table above, with the devices that NOTES.md lists.
+- Every call ends, and none can panic, short of running out of memory (pathclean.stet).
 
-No call can panic, short of running out of memory (`must not panic` in pathclean.stet).
+The proofs stop at meaning.stet. They can't show that a real system reads a path as it says, or
+that Windows has no other devices. Its shell knows no symbolic links, takes every name to be a
+folder that exists, and compares names exactly. The proofs also assume the claims of Stet's library.
 
 ## What's only tested
-- That roots and shares are recognized as described here, that a cleaned or joined path leads to
-  the right place, and that a route is the shortest. tests/model.tests compares every short path
-  with a model of a shell that follows it step by step.
-- Which names are unsafe, by examples. No test runs on Windows itself.
-- That paths of millions of steps finish (test/long_paths.stet).
+No rule is left to a check at run time, and no test runs on Windows itself.
+- That the definitions say what was meant. pathclean.tests has examples, including every device and
+  every ASCII character in a name. tests/model.tests compares the calls with a separately written
+  shell, on every short path, on names with spaces and in other scripts, and on generated paths.
+- The failures' messages, that a missing route between paths with one root is reported as
+  `unknown_folder`, and that `confine` reports the first unsafe name.
+- That paths of millions of steps or bytes finish (test/long_paths.stet). No limit on time or memory
+  is proved.
