@@ -59,8 +59,8 @@ Cleaning never turns a name into a root, so `a\..\C:\b` becomes `.\C:\b`.
 ## What's proved
 These hold for every text, in both styles. They're stated in proved.stet, in the terms of
 meaning.stet, which defines roots, ordinary names and a shell without calling the package's code.
-- `clean` and `join` return exactly the text that those definitions give. They fail just when a
-  Windows root is malformed, with the reason in the table above.
+- Every call refuses a malformed Windows root, with the reason in the table above.
+- Otherwise `clean` and `join` return exactly the text that those definitions give.
 - A cleaned path has the same root, and leads a shell to the same folder, wherever it starts.
 - Cleaning a clean path changes nothing, and what `join` returns is clean.
 - A join leads a shell to the same folder as following the base and then the path does. The one

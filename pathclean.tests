@@ -219,6 +219,24 @@ test "a confined join only judges the names that it adds" {
   expect confine(`C:\aux`, "a", :windows) == `C:\aux\a`
 }
 
+test "each call that takes two paths reports the first malformed one" {
+  other = each("a", "..", "nul", `C:\a`, `\\host\share`)
+  share = `\\host`
+  device = `\\?\C:\a`
+
+  for (first, second) in [(share, other), (other, share), (share, device)] {
+    expect join(first, second, :windows) fails :incomplete_share
+    expect relative(first, second, :windows) fails :incomplete_share
+    expect confine(first, second, :windows) fails :incomplete_share
+  }
+
+  for (first, second) in [(device, other), (other, device), (device, share)] {
+    expect join(first, second, :windows) fails :device_path
+    expect relative(first, second, :windows) fails :device_path
+    expect confine(first, second, :windows) fails :device_path
+  }
+}
+
 test "each failure explains itself" {
   expect "{BadRoot.incomplete_share}"
     == "a path that begins with two separators has to name a server and a share"

@@ -6,7 +6,7 @@ import ./meaning {
   Reading, Shell, clean_text, combined, followed, is_network_path, is_ordinary, reading,
   server_and_share, with_backslashes,
 }
-import ./pathclean { Escape, NoRoute, Style, clean, confine, join, relative }
+import ./pathclean { BadRoot, Escape, NoRoute, Style, clean, confine, join, relative }
 import ./roots { current_folder }
 import ./steps as walks {
   are_simplified, climb_stays_visible, climbs, is_name, walk_stays_simplified, walked,
@@ -22,6 +22,19 @@ pub proof fn only_network_and_device_paths_can_be_malformed(path: Str, style: St
 pub proof fn when_a_path_is_malformed(path: Str, style: Style) {
   claim if reading(path, style) succeeds { clean(path, style) succeeds }
   claim if reading(path, style) fails problem { clean(path, style) fails problem }
+}
+
+// A call that takes two paths reports the first malformed one, before any other failure.
+pub proof fn malformed_path_is_reported(first: Str, second: Str, style: Style) {
+  claim if reading(first, style) fails problem {
+    (relative(first, second, style) fails BadRoot(from_relative) and from_relative == problem)
+      and (confine(first, second, style) fails BadRoot(from_confine) and from_confine == problem)
+  }
+
+  claim if reading(first, style) succeeds and reading(second, style) fails problem {
+    (relative(first, second, style) fails BadRoot(from_relative) and from_relative == problem)
+      and (confine(first, second, style) fails BadRoot(from_confine) and from_confine == problem)
+  }
 }
 
 pub proof fn what_clean_returns(path: Str, style: Style) {
