@@ -50,10 +50,10 @@ Cleaning never turns a name into a root, so `a\..\C:\b` becomes `.\C:\b`.
 |-|-|-|
 | `BadRoot.incomplete_share` | Any call | A Windows path begins with two separators, but doesn't name a server and a share |
 | `BadRoot.device_path` | Any call | A Windows path begins with `\\?\`, `\\.\` or `\??\` |
-| `NoRoute.different_roots` | `relative` | The paths are on different drives or shares, or only one is absolute |
+| `NoRoute.different_roots` | `relative` | The paths are on different drives or shares, only one names a drive, or only one is absolute |
 | `NoRoute.unknown_folder` | `relative` | The clean base begins with more `..` steps than the target, as from `..` to `a` |
-| `Escape.above_root` | `confine` | The path climbs above the root, even to come back |
 | `Escape.own_root` | `confine` | The path is absolute, or names a drive |
+| `Escape.above_root` | `confine` | The path climbs above the root, even to come back |
 | `Escape.unsafe_name(name)` | `confine` | A name has a NUL byte. Or, in the Windows style, it's a device such as `nul.txt`, has `:` or `?`, or is only dots and spaces |
 
 ## What's proved
@@ -74,6 +74,8 @@ meaning.stet, which defines roots, ordinary names and a shell without calling th
 - `confine` refuses every path that begins with a separator or a drive, or that climbs above the
   root at any point. Under a well-formed root, it allows every other path that has no unsafe name.
 - The unsafe names are exactly those in the table above, with the devices that NOTES.md lists.
+- A `NoRoute` or an `Escape` gives the first of its reasons in that table that applies. The unsafe
+  name that's reported is the first that's left after cleaning.
 - Every call ends, and none can panic, short of running out of memory (pathclean.stet).
 
 The proofs stop at meaning.stet. They can't show that a real system reads a path as it says, or
@@ -85,7 +87,6 @@ No rule is left to a check at run time, and no test runs on Windows itself.
 - That the definitions say what was meant. pathclean.tests has examples, including every device and
   every ASCII character in a name. tests/model.tests compares the calls with a separately written
   shell, on every short path, on names with spaces and in other scripts, and on generated paths.
-- The failures' messages, that a missing route between paths with one root is reported as
-  `unknown_folder`, and that `confine` reports the first unsafe name.
+- The failures' messages.
 - That paths of millions of steps or bytes finish (test/long_paths.stet). No limit on time or memory
   is proved.

@@ -95,6 +95,11 @@ pub fn CleanPath.confined(take self, path: CleanPath, style: Style) -> CleanPath
   claim if path.root == current_folder and path.steps.has("..") { fails :above_root }
   claim if fails :unsafe_name(name) { path.steps.has(name) and not is_ordinary(name, style) }
 
+  spec first_unsafe = path.steps.find_where(step => not is_ordinary(step, style))
+  claim if path.root == current_folder and not path.steps.has("..") and first_unsafe is some(at) {
+    fails :unsafe_name(name) and name == path.steps[at]
+  }
+
   if path.root != current_folder { fail :own_root }
 
   // Nothing cancels a "..", so a path that ever climbs above its start still begins with one.

@@ -15,9 +15,9 @@ pub type Style = roots.Style
 // Why the start of a Windows path can't be read: :incomplete_share or :device_path.
 pub type BadRoot = roots.BadRoot
 
-// Why there's no route. It's :different_roots if the paths are on different drives or shares, or if
-// only one is absolute. It's :unknown_folder if the base begins with more ".." steps than the
-// target, since the way back down would take a name that neither path gives.
+// Why there's no route. It's :different_roots if the paths are on different drives or shares, if
+// only one names a drive, or if only one is absolute. It's :unknown_folder if the base begins with
+// more ".." steps than the target, since the way back down would take a name that neither gives.
 pub type NoRoute = clean_path.NoRoute
 
 // Why a confined join was refused. It's :above_root if the path climbs above the root, even to come

@@ -162,6 +162,10 @@ pub proof fn when_there_is_a_route(base: Str, target: Str, style: Style) {
     (relative(base, target, style) succeeds)
       == every i, step in from.steps { step != ".." or (i < to.steps.size and to.steps[i] == "..") }
   }
+
+  claim if from.root == to.root and relative(base, target, style) fails _ {
+    relative(base, target, style) fails NoRoute.unknown_folder
+  }
 }
 
 // This is stated on the text, so that it doesn't depend on how roots are read.
@@ -253,6 +257,11 @@ pub proof fn when_a_confined_join_is_refused(root: Str, path: Str, style: Style)
   claim if is_relative and climbs(parts) { confine(root, path, style) fails Escape.above_root }
   claim if is_relative and not climbs(parts) {
     (confine(root, path, style) succeeds) == every name in parsed.steps { is_ordinary(name, style) }
+  }
+
+  spec first_unsafe = parsed.steps.find_where(name => not is_ordinary(name, style))
+  claim if is_relative and not climbs(parts) and first_unsafe is some(at) {
+    confine(root, path, style) fails Escape.unsafe_name(name) and name == parsed.steps[at]
   }
 
   climb_stays_visible(parts)
