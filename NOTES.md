@@ -1,6 +1,18 @@
 # Notes
 
 ## Open questions about the spec
+- **Is `1:` or `é:` a drive?** The spec says "drive-letter", so only an ASCII letter is, and these
+  are names. Windows reads them as drives at the start of a path, so on Windows rules 1 and 4 don't
+  hold for them, nor rule 5 if the root is one: `.\1:\b` is cleaned to `1:\b`, there's a route from
+  `1:\a` to `2:\a`, and confining `a` beneath `1:` gives `1:\a`. The alternative is to read any one
+  character before a colon as a drive. Just writing `.\` before such a name would break `1:\out`.
+- **Should a confined join refuse a root that's probably a mistake?** It trusts its root. An empty
+  one, as from a setting that's missing, is the current folder. If a Windows root ends in a space,
+  Windows drops that from the root alone, but not from the middle of the result, so the two name
+  different folders.
+- **Should a confined join refuse names that are only unsafe once something rewrites them?** It
+  allows `~` and `-rf`, which begin the result if the root is `.`, wildcards such as `*`, and `＼`
+  or `¥`, which Windows' older code pages can turn into a separator. Rule 6 calls these ordinary.
 - **May a confined join leave its root and come back,** as `../www/a` does under `/srv/www`? It
   climbs above the root on the way, so it's refused.
 - **May a confined join be given an absolute path that lies beneath the root?** It's refused, like
@@ -24,13 +36,11 @@
 6. A confined join of ordinary names that stays beneath its root is never refused.
 
 ## Other rules
-- The empty path is the current folder, `.`, even as the root of a confined join.
+- The empty path is the current folder, `.`.
 - In the POSIX style, `//a` is `/a`, and a backslash is part of a name.
-- Only an ASCII letter can be a drive, so `1:` is a name.
 - Separators may be doubled between a server and its share, but `\\\server\share` is refused, and
   so is a server or a share that's called `.` or `..`.
-- A confined join only judges the names that are left after cleaning, so `nul\..\a` is allowed. It
-  trusts the names in its root.
+- A confined join only judges the names that are left after cleaning, so `nul\..\a` is allowed.
 - The Windows devices are `con`, `prn`, `aux`, `nul`, `conin$`, `conout$`, and `com` or `lpt` with
   one of `1` to `9`, `¹`, `²` or `³`. Their case, trailing spaces and extension make no difference.
 - An ordinary name, in rule 6, is any that README.md doesn't call unsafe. It needn't be one that a

@@ -2,7 +2,8 @@
 
 A Stet package that cleans, joins and relativizes file paths in the POSIX and Windows styles, and
 refuses a join that would leave its root. It only reads their text. It never looks at a file system,
-so **a symbolic link beneath a root can still lead out of it.**
+so **a symbolic link beneath a root can still lead out of it.** So can a confined path that's later
+rewritten, as by a shell that expands `~`, or by a conversion that turns `＼` into `\`.
 
 Add it with `stet add DIR you/pathclean`, where DIR is this folder.
 
@@ -43,7 +44,11 @@ The style `:windows` reads both kinds of slash, and writes backslashes. Names ke
 | The current drive's top, `/a` | `\a` | `C:\a` |
 | A share, `//Host/Share` | `\\host\share\` | `\\host\share\` |
 
-Cleaning never turns a name into a root, so `a\..\C:\b` becomes `.\C:\b`.
+Cleaning never turns a name into one of these roots, so `a\..\C:\b` becomes `.\C:\b`.
+
+**Only the letters A to Z are drives here,** though Windows also reads a path such as `1:\b` as
+being on a drive. Answers about such a path can be wrong there: `.\1:\b` is cleaned to `1:\b`, and
+`1:\` to `1:`. Don't give `confine` such a root. It never adds such a name to one.
 
 ## Failures
 | Failure | From | When |
@@ -80,7 +85,8 @@ meaning.stet, which defines roots, ordinary names and a shell without calling th
 
 The proofs stop at meaning.stet. They can't show that a real system reads a path as it says, or
 that Windows has no other devices. Its shell knows no symbolic links, takes every name to be a
-folder that exists, and compares names exactly. The proofs also assume the claims of Stet's library.
+folder that exists, and compares names exactly, though Windows ignores their case and may drop their
+trailing dots and spaces. The proofs also assume the claims of Stet's library.
 
 ## What's only tested
 No rule is left to a check at run time, and no test runs on Windows itself.
