@@ -1,30 +1,7 @@
 # Notes
 
 ## Open questions about the spec
-- **Is `1:` or `é:` a drive?** The spec says "drive-letter", so only an ASCII letter is, and these
-  are names. Windows reads them as drives at the start of a path, so on Windows rules 1 and 4 don't
-  hold for them, nor rule 5 if the root is one: `.\1:\b` is cleaned to `1:\b`, there's a route from
-  `1:\a` to `2:\a`, and confining `a` beneath `1:` gives `1:\a`. The alternative is to read any one
-  character before a colon as a drive. Just writing `.\` before such a name would break `1:\out`.
-- **Should a confined join refuse a root that's probably a mistake?** It trusts its root. An empty
-  one, as from a setting that's missing, is the current folder. If a Windows root ends in a space,
-  Windows drops that from the root alone, but not from the middle of the result, so the two name
-  different folders.
-- **Should a confined join refuse names that are only unsafe once something rewrites them?** It
-  allows `~` and `-rf`, which begin the result if the root is `.`, wildcards such as `*`, and `＼`
-  or `¥`, which Windows' older code pages can turn into a separator. Rule 6 calls these ordinary.
-- **May a confined join leave its root and come back,** as `../www/a` does under `/srv/www`? It
-  climbs above the root on the way, so it's refused.
-- **May a confined join be given an absolute path that lies beneath the root?** It's refused, like
-  any path that has a root or a drive of its own. A caller who wants it can ask for the route first.
-- **Do Windows names match whatever their case?** Not in a route. Joining has to give exactly the
-  cleaned target, so the route from `C:\Src` to `C:\src\a` is `..\src\a`. Drives and shares do
-  match, since cleaning gives their ASCII letters one case.
-- **What about Windows device paths,** which begin with `\\?\`, `\\.\` or `\??\`? The spec names only
-  roots, drives and shares, and Windows reads these by other rules, so they're refused.
-- **Where does `C:b` lead from a base that names no drive,** such as `a` or `\a`? The text doesn't
-  say whether the base is on that drive. It's taken to be on another, so the join gives `C:b`.
-- **Can one call mix styles?** No, its paths share one. The Windows style reads both kinds of slash.
+None.
 
 ## Rules that must always hold
 1. A cleaned path leads to the same place as the path that I gave, from the same root. A join leads
@@ -34,6 +11,11 @@
 4. Paths on different drives or shares have no route.
 5. A confined join never gives me a path outside its root, and one that climbs above it is refused.
 6. A confined join of ordinary names that stays beneath its root is never refused.
+7. Whenever a path is translated, translating the answer back with the same map succeeds, and gives
+   exactly the cleaned original.
+8. A translated path is clean, and is absolute exactly when the original was.
+9. When a relative path is translated, a confined join allows the answer exactly when it allows the
+   original, each under a well-formed root of its own style.
 
 ## Other rules
 - The empty path is the current folder, `.`.
@@ -45,3 +27,28 @@
   one of `1` to `9`, `¹`, `²` or `³`. Their case, trailing spaces and extension make no difference.
 - An ordinary name, in rule 6, is any that README.md doesn't call unsafe. It needn't be one that a
   system could create, so `a*b` and a name of any length are allowed.
+- Only A to Z are drives, so `1:` and `é:` are names, though Windows may read them as drives.
+- A confined join trusts its root, even one that's empty or ends in a space.
+- A confined join allows names that are only unsafe once something rewrites them, such as `~`,
+  `-rf`, `*`, `＼` and `¥`.
+- A confined join refuses an absolute path, even one beneath its root, and a path that leaves the
+  root and comes back, as `../www/a` does under `/srv/www`.
+- Names match only if their case does, so the route from `C:\Src` to `C:\src\a` is `..\src\a`.
+  Drives and shares match whatever the case of their ASCII letters.
+- Windows device paths, which begin with `\\?\`, `\\.\` or `\??\`, are refused.
+- `C:b`, joined to a base that names no drive, such as `a` or `\a`, is `C:b`.
+- The paths in one call of `clean`, `join`, `relative` or `confine` share one style.
+- A map is made from any number of pairs, each a Windows folder and the POSIX folder that is the
+  same place. Their order never changes a translation. Folders are cleaned, and their names trusted.
+- Making a map fails at the first bad pair, with its position from 1 and the first reason of these:
+  its Windows folder is malformed; a folder isn't absolute, as `\a` and `C:a` aren't; either cleaned
+  folder is the same as an earlier pair's in that style.
+- A path is cleaned before it's translated. A relative one that names no drive keeps its names and
+  its `..` steps. An absolute one uses the deepest pair whose folder is that path or lies above it,
+  by whole names, and becomes that pair's other folder followed by the remaining names.
+- A translation is refused for the first reason of these: the path is malformed; it depends on
+  Windows' current drive or a drive's current folder; it's absolute and no pair covers it; a name
+  that would be carried over isn't portable, and the first is reported; a deeper pair's folder
+  covers the answer, in the answer's style.
+- In either direction, a name isn't portable if it has a character below the space or one of
+  `\ < > : " | ? *`, ends in a dot or a space, or is a Windows device. A `..` step isn't a name.
