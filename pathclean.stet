@@ -7,6 +7,7 @@ must not panic
 
 import ./clean_path { CleanPath }
 import ./roots
+import ./translation
 
 // How a path is written. A :posix path has slashes. A :windows path has either kind of slash, and
 // may begin with a drive or a network share.
@@ -25,6 +26,17 @@ pub type NoRoute = clean_path.NoRoute
 // could read a name as something outside the root: one with a NUL byte, or in the Windows style, a
 // device such as "nul.txt", one with ':' or '?', or one that's only dots and spaces.
 pub type Escape = clean_path.Escape
+
+// Says which Windows and POSIX folders are the same place. `path_map` makes one.
+pub type PathMap = translation.PathMap
+
+// Why a map can't be made: the `position` of its first bad pair, counting from 1, and the `reason`.
+pub type BadPair = translation.BadPair
+
+// What's wrong with a pair. It's :malformed(problem) if the Windows folder can't be read,
+// :not_absolute if either folder isn't, as `\a` and `C:a` aren't, and :repeated_folder if either is
+// the same as an earlier pair's in that style, once they're cleaned.
+pub type PairProblem = translation.PairProblem
 
 // Returns the path without doubled or trailing separators, "." steps, or any ".." that can be
 // resolved. A path with nothing left is ".". A Windows path gets backslashes, its drive in upper
@@ -58,4 +70,12 @@ pub fn confine(root: Str, path: Str, style: Style) -> Text fails BadRoot | Escap
   claim terminates
 
   CleanPath.parse(root, style).confined(CleanPath.parse(path, style), style).written(style)
+}
+
+// Makes a map from pairs, each a Windows folder and then the POSIX folder that is the same place.
+// Their order never changes a translation. The folders are cleaned, and their names are trusted.
+pub fn path_map(pairs: [(Text, Text)]) -> PathMap fails BadPair {
+  claim terminates
+
+  translation.map_of(pairs)
 }

@@ -19,6 +19,11 @@ pub data Root { volume: Volume, is_anchored: Bool }
 // The root of a plain relative path.
 pub const current_folder = Root { volume: :unnamed, is_anchored: false }
 
+// Whether a path from this root depends on no current folder or drive, as `\a` does on Windows.
+pub fn Root.is_absolute(self, style: Style) -> Bool {
+  @is_anchored and (style == :posix or @volume != :unnamed)
+}
+
 // Why the start of a Windows path can't be read. Every POSIX path can be.
 pub type BadRoot = incomplete_share | device_path
 
