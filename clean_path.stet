@@ -146,6 +146,13 @@ pub fn CleanPath.route_to(self, target: CleanPath) -> CleanPath fails NoRoute {
   CleanPath { root: current_folder, steps }
 }
 
+// Returns this path with `folder` in place of its root and its first `depth` names.
+pub fn CleanPath.moved(self, depth: Size, folder: CleanPath) -> CleanPath {
+  proved require @root.is_anchored, depth <= @steps.size
+
+  CleanPath { root: folder.root, steps: folder.steps + @steps[depth..] }
+}
+
 pub fn CleanPath.written(self, style: Style) -> Text {
   @root.written_before(@steps.join("{Char(style.separator)}"), style)
 }

@@ -27,3 +27,15 @@ pub fn Folders.add(edit self, take folder: CleanPath) -> Bool {
   @list.push(folder)
   true
 }
+
+// Returns the place in the list of the deepest folder that is this path or lies above it.
+pub fn Folders.deepest_covering(self, path: CleanPath) -> Size? {
+  var node = try @tree.position(:top(path.root))
+  var deepest = @tree.value_at(node)
+  for name in path.steps {
+    node = @tree.position(:child(node, name)) else break
+    deepest = @tree.value_at(node) else deepest
+  }
+
+  deepest
+}

@@ -38,6 +38,15 @@ pub type BadPair = translation.BadPair
 // the same as an earlier pair's in that style, once they're cleaned.
 pub type PairProblem = translation.PairProblem
 
+// Why a path can't be translated. The first of these that applies is given:
+// - :needs_current_folder if it depends on Windows' current drive or a drive's current folder, as
+//   `\a` and `C:a` do.
+// - :no_pair if it's absolute, and no pair covers it.
+// - :unportable_name(name) for the first name to be carried over that has a character below the
+//   space or one of `\ < > : " | ? *`, ends in a dot or a space, or is a Windows device.
+// - :hidden if a deeper pair's folder covers the answer, which may then name another place.
+pub type NoTranslation = translation.NoTranslation
+
 // Returns the path without doubled or trailing separators, "." steps, or any ".." that can be
 // resolved. A path with nothing left is ".". A Windows path gets backslashes, its drive in upper
 // case, and its server and share in lower case.
@@ -78,4 +87,13 @@ pub fn path_map(pairs: [(Text, Text)]) -> PathMap fails BadPair {
   claim terminates
 
   translation.map_of(pairs)
+}
+
+// Returns the clean path, in the other style, of a path that's written in `style`. A relative path
+// keeps its steps. An absolute one uses the deepest pair whose folder is that path or lies above
+// it. Translating the answer back gives exactly `clean(path)`.
+pub fn translate(map: PathMap, path: Str, style: Style) -> Text fails BadRoot | NoTranslation {
+  claim terminates
+
+  map.translated(CleanPath.parse(path, style), style).written(style.other())
 }

@@ -9,6 +9,10 @@ pub table Style | separator: Ascii {
   windows       | '\\'
 }
 
+internal fn Style.other(self) -> Style {
+  if self == :posix { :windows } else { :posix }
+}
+
 // Windows ignores the case of these, so a drive is kept in upper case and a share in lower case.
 pub type Volume = unnamed | drive(DriveLetter) | share(Text, Text)
 type DriveLetter = u8 where 'A' <= it <= 'Z'

@@ -1,7 +1,8 @@
 // Translates paths between the two styles, by a map of the folders that are the same place.
 import ./clean_path { CleanPath }
 import ./folders { Folders }
-import ./roots { BadRoot }
+import ./roots { BadRoot, Style, current_folder }
+import ./unsafe_names { is_portable_name }
 
 // A pair's two folders have the same place in their lists.
 pub type PathMap { windows: Folders, posix: Folders }
@@ -21,6 +22,20 @@ pub PairProblem is Shown {
       :malformed(problem) => "{problem}"
       :not_absolute => "a folder isn't absolute"
       :repeated_folder => "a folder is the same as an earlier pair's"
+    }
+  }
+}
+
+// Why a path that's well formed can't be translated.
+pub type NoTranslation = needs_current_folder | no_pair | unportable_name(Text) | hidden
+
+pub NoTranslation is Shown {
+  fn text(self) -> Text {
+    match self {
+      :needs_current_folder => "the path depends on the current drive or a drive's current folder"
+      :no_pair => "no pair of folders covers the path"
+      :unportable_name(name) => "the name \"{name}\" isn't portable"
+      :hidden => "the translation is hidden by another pair's folder, so it may name another place"
     }
   }
 }
@@ -47,4 +62,36 @@ pub fn map_of(pairs: [(Text, Text)]) -> PathMap fails BadPair {
   }
 
   PathMap { windows, posix }
+}
+
+// Returns the same place in the other style.
+internal fn PathMap.translated(self, path: CleanPath, style: Style) -> CleanPath
+    fails NoTranslation {
+  if path.root == current_folder {
+    check_portable(path.steps)
+    return path
+  }
+
+  if not path.root.is_absolute(style) { fail :needs_current_folder }
+
+  from = @folders(style)
+  to = @folders(style.other())
+  pair = from.deepest_covering(path) else fail :no_pair
+  depth = from.list[pair].steps.size
+  check_portable(path.steps[depth..])
+
+  // The pair's other folder covers the answer, so any that's found instead is deeper.
+  answer = path.moved(depth, to.list[pair])
+  if to.deepest_covering(answer) != pair { fail :hidden }
+  answer
+}
+
+fn PathMap.folders(self, style: Style) -> read Folders {
+  if style == :windows { @windows } else { @posix }
+}
+
+fn check_portable(steps: [Text]) fails NoTranslation {
+  for step in steps {
+    if step != ".." and not is_portable_name(step) { fail :unportable_name(step) }
+  }
 }

@@ -1,4 +1,5 @@
-// Recognizes the names that look as if they're inside a folder, but may lead somewhere else.
+// Recognizes the names that look as if they're inside a folder, but may lead somewhere else,
+// and those that can't be carried from one style to the other.
 part proofs/unsafe_names
 
 import ./meaning { is_device, is_ignored, is_ordinary, names_a_device }
@@ -17,6 +18,14 @@ pub fn is_unsafe_name(name: Str, style: Style) -> Bool {
     or name.has('?')
     or name.bytes.all(byte => byte == '.' or byte == ' ')
     or is_device_name(name)
+}
+
+// Whether a name means the same in both styles.
+pub fn is_portable_name(name: Str) -> Bool {
+  name.bytes.all(byte => byte >= ' ' and byte is not '\\' | '<' | '>' | ':' | '"' | '|' | '?' | '*')
+    and not name.ends_with(".")
+    and not name.ends_with(" ")
+    and not is_device_name(name)
 }
 
 // Windows finds these devices in every folder. Before Windows 11, an extension makes no difference.

@@ -1,4 +1,4 @@
-import pathclean { BadPair, PairProblem, path_map }
+import pathclean { BadPair, NoTranslation, PairProblem, PathMap, Style, path_map, translate }
 
 fn expect_bad_second_pair(windows: Str, posix: Str, reason: PairProblem) {
   // The third pair is bad too, but only the first that's bad is reported.
@@ -43,4 +43,139 @@ test "a bad pair explains itself" {
   expect "{BadPair { position: 2, reason: :not_absolute }}" == "pair 2: a folder isn't absolute"
   expect "{BadPair { position: 30, reason: :repeated_folder }}"
     == "pair 30: a folder is the same as an earlier pair's"
+}
+
+const build_pairs: List<(Text, Text)> = [
+  ("c:/proj/", "/work"),
+  (`D:\cache`, "/work/cache"),
+  (`\\Build\Tools`, "/opt//tools"),
+  (`E:\`, "/mnt/e"),
+]
+
+// A test that calls this runs with the pairs in both orders.
+fn build_map() -> PathMap {
+  path_map(if each(false, true) { build_pairs.reversed() } else { build_pairs })
+}
+
+test "an absolute path gets its pair's other folder" {
+  map = build_map()
+  expect translate(map, "c:/proj//src/./old/../Main.c", :windows) == "/work/src/Main.c"
+  expect translate(map, `C:\proj\`, :windows) == "/work"
+  expect translate(map, "//BUILD/tools/bin/cc", :windows) == "/opt/tools/bin/cc"
+  expect translate(map, `e:\`, :windows) == "/mnt/e"
+  expect translate(map, "/opt/tools", :posix) == `\\build\tools\`
+  expect translate(map, "/mnt/e", :posix) == `E:\`
+}
+
+test "the deepest pair wins, by whole names" {
+  map = build_map()
+  expect translate(map, "/work/cache/a.o", :posix) == `D:\cache\a.o`
+  expect translate(map, "/work/cached/a.o", :posix) == `C:\proj\cached\a.o`
+  expect translate(map, "/work/cache/../a.c", :posix) == `C:\proj\a.c`
+}
+
+test "a path that turns off on the way to a deeper pair uses the one above" {
+  map = path_map([(`D:\`, "/a/b/c"), (`C:\`, "/a")])
+  expect translate(map, "/a/b", :posix) == `C:\b`
+  expect translate(map, "/a/b/x/c", :posix) == `C:\b\x\c`
+  expect translate(map, "/a/x/b/c", :posix) == `C:\x\b\c`
+}
+
+test "a relative path needs no pair" {
+  map = path_map([])
+  expect translate(map, `..\lib/x\..\é 1.h`, :windows) == "../lib/é 1.h"
+  expect translate(map, "a//b/", :posix) == `a\b`
+  expect translate(map, "", each(Style.all)) == "."
+}
+
+test "an absolute path that no pair covers is refused" {
+  map = build_map()
+  expect translate(map, each("/workshop/a", "/work/../etc", "/", "/opt"), :posix) fails :no_pair
+  expect translate(map, each(`C:\Proj\a`, `F:\nul`, `\\build\tool`), :windows) fails :no_pair
+}
+
+test "a path that depends on a current drive or folder is refused" {
+  path = each(`\proj\a`, "C:a", "C:proj", "E:", "/work", `\nul`)
+  expect translate(build_map(), path, :windows) fails :needs_current_folder
+}
+
+test "a malformed path is refused" {
+  map = build_map()
+  expect translate(map, `\\build`, :windows) fails :incomplete_share
+  expect translate(map, `\\?\C:\proj`, :windows) fails :device_path
+}
+
+test "the first name that isn't portable is reported" {
+  map = build_map()
+  expect translate(map, `a/..\..\x`, :posix) fails :unportable_name(`..\..\x`)
+  expect translate(map, "C:/a", :posix) fails :unportable_name("C:")
+  expect translate(map, "/work/Aux.c/b*", :posix) fails :unportable_name("Aux.c")
+  expect translate(map, "/work/notes.", :posix) fails :unportable_name("notes.")
+  expect translate(map, `C:\proj\a.txt:s`, :windows) fails :unportable_name("a.txt:s")
+  expect translate(map, `.\C:\a`, :windows) fails :unportable_name("C:")
+  expect translate(map, `nul\..\.git`, :windows) == ".git"
+}
+
+test "a name isn't portable if it ends in a dot or a space, or is a device" {
+  name = each("a.", "a ", "...", ".. ", " ", "NUL", "prn .tar.gz", "conin$", "com1", "LPT³.txt")
+  expect translate(path_map([]), "../a/{name}/b", each(Style.all)) fails :unportable_name(refused)
+    and refused == name
+}
+
+test "the names that only resemble those are portable" {
+  name = each(".a", "..a", " a", "a. b", "null", "com0", "a.nul", "日本語", "a\u{ff3c}b", "a\u{a0}")
+  expect translate(path_map([]), name, each(Style.all)) == name
+}
+
+test "a portable name may have any byte but a control character or one that Windows reserves" {
+  map = path_map([])
+  for byte in 0..128 {
+    char = Char(u8(byte))
+    name = "my{char}file.c"
+    for style in Style.all {
+      if char == '/' or (char == '\\' and style == :windows) { continue }
+      if byte < 32 or `\<>:"|?*`.has(u8(byte)) {
+        expect translate(map, name, style) fails :unportable_name(refused) and refused == name
+      } else {
+        expect translate(map, name, style) == name
+      }
+    }
+  }
+}
+
+test "an answer that a deeper pair hides is refused" {
+  map = build_map()
+  expect translate(map, each(`C:\proj\cache`, `C:\proj\cache\a.o`), :windows) fails :hidden
+  expect translate(map, `C:\proj\cache\a?`, :windows) fails :unportable_name("a?")
+  expect translate(map, `C:\proj\Cache\a.o`, :windows) == "/work/Cache/a.o"
+  expect translate(path_map([(`C:\`, "/c"), (`C:\a`, "/a")]), "/c/a/b", :posix) fails :hidden
+}
+
+test "pairs that lie in one another in the same way hide nothing" {
+  map = path_map([(`C:\a`, "/x"), (`C:\a\b`, "/x/b")])
+  expect translate(map, `C:\a\b\c`, :windows) == "/x/b/c"
+  expect translate(map, "/x/b/c", :posix) == `C:\a\b\c`
+}
+
+test "a pair's folders may be roots" {
+  map = path_map([(`C:\`, "/")])
+  expect translate(map, "/../usr/lib", :posix) == `C:\usr\lib`
+  expect translate(map, `C:\`, :windows) == "/"
+}
+
+test "the names in a pair's own folders aren't judged" {
+  map = path_map([(`C:\logs`, "/var/12:30"), (`C:\aux.`, `/a\b`)])
+  expect translate(map, "/var/12:30/a", :posix) == `C:\logs\a`
+  expect translate(map, `C:\logs\a`, :windows) == "/var/12:30/a"
+  expect translate(map, `/a\b/c`, :posix) == `C:\aux.\c`
+  expect translate(map, `C:\aux.\c`, :windows) == `/a\b/c`
+}
+
+test "a refused translation explains itself" {
+  expect "{NoTranslation.needs_current_folder}"
+    == "the path depends on the current drive or a drive's current folder"
+  expect "{NoTranslation.no_pair}" == "no pair of folders covers the path"
+  expect "{NoTranslation.unportable_name("a?")}" == `the name "a?" isn't portable`
+  expect "{NoTranslation.hidden}"
+    == "the translation is hidden by another pair's folder, so it may name another place"
 }
