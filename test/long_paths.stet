@@ -1,6 +1,6 @@
 // Runs each call on paths of millions of steps or bytes, where work that grew faster than the
-// path's length would never finish.
-import pathclean { Escape, Style, clean, confine, join, relative }
+// path's length would never finish. It does the same for a map of many pairs.
+import pathclean { Escape, Style, clean, confine, join, path_map, relative, translate }
 
 const depth = 2_000_000
 
@@ -19,8 +19,41 @@ fn check_long_names() {
   check(relative(share + "/" + name, cleaned, :windows) == "..", "a route on a long share")
 }
 
+fn check_long_translations() {
+  windows = `C:\` + `w\`.repeat(depth)
+  posix = "/" + "p/".repeat(depth)
+  map = path_map([(windows, posix), (`D:\`, "/")])
+  check(
+    translate(map, windows + `a\`.repeat(depth) + "b", :windows)
+      == posix + "a/".repeat(depth) + "b",
+    "a deep pair",
+  )
+  check(
+    translate(map, posix + "../b", :posix) == `D:\` + `p\`.repeat(depth - 1) + "b",
+    "a path that just misses a deep pair",
+  )
+  check(
+    translate(map, "../".repeat(depth) + "b", :posix) == `..\`.repeat(depth) + "b",
+    "translating a long climb",
+  )
+
+  name = "com1" + " ".repeat(depth) + "é".repeat(depth)
+  check(translate(map, `D:\` + name, :windows) == "/" + name, "translating a long name")
+}
+
+fn check_many_pairs() {
+  pairs = List.filled_by(500_000, n => ("C:/jobs/{n}", "/work/{n}/out"))
+  map = path_map(pairs)
+  for n, (windows, posix) in pairs {
+    check(translate(map, windows + "/a", :windows) == posix + "/a", "one of many pairs")
+    check(translate(map, posix, :posix) == "C:\\jobs\\{n}", "one of many pairs, from POSIX")
+  }
+}
+
 fn main() {
   check_long_names()
+  check_long_translations()
+  check_many_pairs()
 
   down = "a//./".repeat(depth)
   up = "../".repeat(depth)
