@@ -38,17 +38,3 @@ None.
 - Windows device paths, which begin with `\\?\`, `\\.\` or `\??\`, are refused.
 - `C:b`, joined to a base that names no drive, such as `a` or `\a`, is `C:b`.
 - The paths in one call of `clean`, `join`, `relative` or `confine` share one style.
-- A map is made from any number of pairs, each a Windows folder and the POSIX folder that is the
-  same place. Their order never changes a translation. Folders are cleaned, and their names trusted.
-- Making a map fails at the first bad pair, with its position from 1 and the first reason of these:
-  its Windows folder is malformed; a folder isn't absolute, as `\a` and `C:a` aren't; either cleaned
-  folder is the same as an earlier pair's in that style.
-- A path is cleaned before it's translated. A relative one that names no drive keeps its names and
-  its `..` steps. An absolute one uses the deepest pair whose folder is that path or lies above it,
-  by whole names, and becomes that pair's other folder followed by the remaining names.
-- A translation is refused for the first reason of these: the path is malformed; it depends on
-  Windows' current drive or a drive's current folder; it's absolute and no pair covers it; a name
-  that would be carried over isn't portable, and the first is reported; a deeper pair's folder
-  covers the answer, in the answer's style.
-- In either direction, a name isn't portable if it has a character below the space or one of
-  `\ < > : " | ? *`, ends in a dot or a space, or is a Windows device. A `..` step isn't a name.

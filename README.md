@@ -1,9 +1,10 @@
 # pathclean
 
-A Stet package that cleans, joins and relativizes file paths in the POSIX and Windows styles, and
-refuses a join that would leave its root. It only reads their text. It never looks at a file system,
-so **a symbolic link beneath a root can still lead out of it.** So can a confined path that's later
-rewritten, as by a shell that expands `~`, or by a conversion that turns `＼` into `\`.
+A Stet package that cleans, joins and relativizes file paths in the POSIX and Windows styles,
+translates them from one style to the other, and refuses a join that would leave its root. It only
+reads their text. It never looks at a file system, so **a symbolic link beneath a root can still
+lead out of it.** So can a confined path that's later rewritten, as by a shell that expands `~`, or
+by a conversion that turns `＼` into `\`.
 
 Add it with `stet add DIR you/pathclean`, where DIR is this folder.
 
@@ -22,7 +23,7 @@ expect confine("/srv/www", "img/../a.css", :posix) == "/srv/www/a.css"
 expect confine("/srv/www", "../secret", :posix) fails Escape.above_root
 ```
 
-demo/main.stet is a small program that uses all four calls. `stet build demo/main.stet -o tmp/demo`
+demo/main.stet is a small program that uses every call. `stet build demo/main.stet -o tmp/demo`
 builds it.
 
 | Call | What it returns |
@@ -31,8 +32,11 @@ builds it.
 | `join(base, path, style)` | The clean path that `path` leads to from `base`. An absolute path replaces the base |
 | `relative(base, target, style)` | The shortest route from the folder `base` to `target` |
 | `confine(root, path, style)` | The same as `join`, if `path` stays beneath `root` |
+| `path_map(pairs)` | A `PathMap`, from pairs of a Windows folder and the POSIX folder that is the same place |
+| `translate(map, path, style)` | The clean path in the other style. `style` is the one that `path` is written in |
 
-Time and memory grow in proportion to the paths' length, which has no limit.
+Time and memory grow in proportion to the paths' length, which has no limit. A map may have any
+number of pairs, and `translate` doesn't search through them.
 
 ## Windows paths
 The style `:windows` reads both kinds of slash, and writes backslashes. Names keep their case.
@@ -50,16 +54,61 @@ Cleaning never turns a name into one of these roots, so `a\..\C:\b` becomes `.\C
 being on a drive. Answers about such a path can be wrong there: `.\1:\b` is cleaned to `1:\b`, and
 `1:\` to `1:`. Don't give `confine` such a root. It never adds such a name to one.
 
+## Translating
+Make a map once, and use it for many paths, in either direction.
+
+```stet
+import you/pathclean { NoTranslation, path_map, translate }
+
+test "paths cross between a Windows machine and a container" {
+  map = path_map([(`C:\proj`, "/work"), (`D:\cache`, "/work/cache")])
+
+  expect translate(map, `c:\proj\src\a.c`, :windows) == "/work/src/a.c"
+  expect translate(map, "/work/cache/a.o", :posix) == `D:\cache\a.o`
+  expect translate(map, "../lib//a.h", :posix) == `..\lib\a.h`
+
+  expect translate(map, "/workshop/a.c", :posix) fails NoTranslation.no_pair
+  expect translate(map, "/work/aux.c", :posix) fails NoTranslation.unportable_name("aux.c")
+
+  // This would be /work/cache/a.o, which is the file on D:.
+  expect translate(map, `C:\proj\cache\a.o`, :windows) fails NoTranslation.hidden
+}
+```
+
+The map's folders are cleaned, and their names are trusted. The list may be empty, and its order
+never changes a translation. A path is cleaned first too.
+- A relative path that names no drive needs no pair, and keeps its names and its `..` steps.
+- An absolute path uses the pair whose folder covers it: the folder is that path or lies above it,
+  by whole names. If several do, the deepest wins. The answer is that pair's other folder, followed
+  by the remaining names.
+
+Drives and shares match in either case, but **names match only if their case does,** as in a route.
+So above, no pair covers `C:\Proj\a.c`, and `C:\proj\Cache` isn't hidden. Two POSIX paths that differ
+only in case can become one file on Windows.
+
 ## Failures
 | Failure | From | When |
 |-|-|-|
-| `BadRoot.incomplete_share` | Any call | A Windows path begins with two separators, but doesn't name a server and a share |
-| `BadRoot.device_path` | Any call | A Windows path begins with `\\?\`, `\\.\` or `\??\` |
+| `BadRoot.incomplete_share` | Any call but `path_map` | A Windows path begins with two separators, but doesn't name a server and a share |
+| `BadRoot.device_path` | Any call but `path_map` | A Windows path begins with `\\?\`, `\\.\` or `\??\` |
 | `NoRoute.different_roots` | `relative` | The paths are on different drives or shares, only one names a drive, or only one is absolute |
 | `NoRoute.unknown_folder` | `relative` | The clean base begins with more `..` steps than the target, as from `..` to `a` |
 | `Escape.own_root` | `confine` | The path is absolute, or names a drive |
 | `Escape.above_root` | `confine` | The path climbs above the root, even to come back |
 | `Escape.unsafe_name(name)` | `confine` | A name has a NUL byte. Or, in the Windows style, it's a device such as `nul.txt`, has `:` or `?`, or is only dots and spaces |
+| `NoTranslation.needs_current_folder` | `translate` | The path depends on Windows' current drive or a drive's current folder, as `\a` and `C:a` do |
+| `NoTranslation.no_pair` | `translate` | The path is absolute, and no pair covers it |
+| `NoTranslation.unportable_name(name)` | `translate` | A name that would be carried over has a character below the space or one of `\ < > : " \| ? *`, ends in a dot or a space, or is a Windows device. The first is reported. A `..` step isn't a name |
+| `NoTranslation.hidden` | `translate` | In the answer's style, a deeper pair's folder covers the answer, so it may name another place |
+
+`path_map` fails with a `BadPair`, which has the first bad pair's `position`, counting from 1, and
+the first `reason` of these that applies.
+
+| Reason | When |
+|-|-|
+| `PairProblem.malformed(problem)` | The Windows folder has that `BadRoot` |
+| `PairProblem.not_absolute` | A folder isn't absolute. A Windows one has to start from a drive's top or a share |
+| `PairProblem.repeated_folder` | Either cleaned folder is the same as an earlier pair's in that style |
 
 ## What's proved
 These hold for every text, in both styles. They're stated in proved.stet, in the terms of
