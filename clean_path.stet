@@ -164,6 +164,11 @@ pub spec fn CleanPath.simplifies(self, path: Reading) -> Bool {
     and @steps == walked([], path.parts, path.is_absolute)
 }
 
+// Whether this folder is that path or lies above it.
+pub spec fn CleanPath.covers(self, path: CleanPath) -> Bool {
+  @root == path.root and @steps.is_prefix_of(path.steps)
+}
+
 // Whether this path can be written in this style.
 pub spec fn CleanPath.suits(self, style: Style) -> Bool {
   @root.suits(style) and have_no_separators(@steps, style)

@@ -6,6 +6,7 @@ import ./unsafe_names { is_portable_name }
 
 // A pair's two folders have the same place in their lists.
 pub type PathMap { windows: Folders, posix: Folders }
+  claim @windows.list.size == @posix.list.size
 
 // Why a map can't be made. The position counts from 1.
 pub data BadPair { position: Int, reason: PairProblem }
@@ -44,11 +45,9 @@ pub fn map_of(pairs: [(Text, Text)]) -> PathMap fails BadPair {
   var windows = Folders.new(), posix = Folders.new()
   for index, pair in pairs {
     position = index + 1
-    windows_folder = CleanPath.parse(pair.0, :windows) catch problem {
-      fail BadPair { position, reason: :malformed(problem) }
-    }
-
-    posix_folder = CleanPath.parse(pair.1, :posix) catch problem {
+    (windows_folder, posix_folder) = {
+      (CleanPath.parse(pair.0, :windows), CleanPath.parse(pair.1, :posix))
+    } catch problem {
       fail BadPair { position, reason: :malformed(problem) }
     }
 
