@@ -46,6 +46,21 @@ pub spec fn without_empty_start(parts: [[u8]]) -> [[u8]] {
   if parts.size > 0 and parts[0] == "" { without_empty_start(parts[1..]) } else { parts }
 }
 
+// Whether a path depends on no current folder or drive, as `\a` does on Windows.
+pub spec fn Reading.is_fully_absolute(self, style: Style) -> Bool {
+  @is_absolute and (style == :posix or @volume != "")
+}
+
+// Whether a path is relative, and names no drive.
+pub spec fn Reading.is_relative(self) -> Bool { not @is_absolute and @volume == "" }
+
+pub spec fn opposite(style: Style) -> Style {
+  match style {
+    :posix => :windows
+    :windows => :posix
+  }
+}
+
 // The clean way to write a path.
 pub spec fn clean_text(path: Reading, style: Style) -> [u8] {
   separator: [u8] = if style == :windows { `\` } else { "/" }
@@ -116,6 +131,18 @@ pub spec fn is_ordinary(name: [u8], style: Style) -> Bool {
       and (any byte in name { byte != '.' and byte != ' ' })
       and not names_a_device(name)
   }
+}
+
+// Whether a translation may carry this name over.
+pub spec fn is_portable(name: [u8]) -> Bool {
+  (every byte in name { byte >= 32 and not `\<>:"|?*`.bytes.has(byte) })
+    and name.last() != '.'
+    and name.last() != ' '
+    and not names_a_device(name)
+}
+
+pub spec fn first_unportable(steps: [[u8]]) -> Int? {
+  steps.find_where(step => step != ".." and not is_portable(step))
 }
 
 // A device's name may be in either case, and be followed by spaces and then by any extension.

@@ -3,14 +3,17 @@ part proofs/proved
 
 import ./clean_path { CleanPath, reads_back, with_own_separators }
 import ./meaning {
-  Reading, Shell, clean_text, combined, followed, is_network_path, is_ordinary, reading,
+  Reading, Shell, clean_text, combined, followed, is_network_path, is_ordinary, opposite, reading,
   server_and_share, with_backslashes,
 }
-import ./pathclean { BadRoot, Escape, NoRoute, Style, clean, confine, join, relative }
+import ./pathclean {
+  BadRoot, Escape, NoRoute, PathMap, Style, clean, confine, join, relative, translate,
+}
 import ./roots { current_folder }
 import ./steps as walks {
   are_simplified, climb_stays_visible, climbs, is_name, walk_stays_simplified, walked,
 }
+import ./translation { translation_is_undone }
 
 pub proof fn only_network_and_device_paths_can_be_malformed(path: Str, style: Style) {
   spec text = with_own_separators(path, style)
@@ -276,5 +279,54 @@ pub proof fn rooted_path_is_never_confined(root: Str, path: Str, style: Style) {
   // Any other path is taken to be relative.
   claim if not has_separator and not has_drive {
     CleanPath.parse(path, style).root == current_folder
+  }
+}
+
+pub proof fn translating_back_gives_the_original(map: PathMap, path: Str, style: Style) {
+  claim if translate(map, path, style) returns answer {
+    translate(map, answer, opposite(style)) == clean(path, style)
+  }
+
+  if translate(map, path, style) succeeds { answer_reads_back(map, path, style) }
+}
+
+pub proof fn translated_path_is_clean(map: PathMap, path: Str, style: Style) {
+  require translate(map, path, style) succeeds
+
+  spec answer = translate(map, path, style)
+  spec other = opposite(style)
+  spec given = reading(path, style)
+
+  claim clean(answer, other) == answer
+  claim reading(answer, other).is_fully_absolute(other) == given.is_fully_absolute(style)
+
+  // Neither is ever something in between, like `\a` or `C:a`.
+  claim given.is_fully_absolute(style)
+    or (given.is_relative() and reading(answer, other).is_relative())
+
+  answer_reads_back(map, path, style)
+}
+
+pub proof fn translation_keeps_a_path_confined(
+  map: PathMap,
+  path: Str,
+  style: Style,
+  root: Str,
+  other_root: Str,
+) {
+  spec other = opposite(style)
+
+  require translate(map, path, style) succeeds, reading(path, style).is_relative()
+  require clean(root, style) succeeds, clean(other_root, other) succeeds
+
+  claim (confine(other_root, translate(map, path, style), other) succeeds)
+    == (confine(root, path, style) succeeds)
+
+  answer_reads_back(map, path, style)
+  steps = CleanPath.parse(path, style).steps
+  prove every step in steps {
+    not is_name(step) or (is_ordinary(step, :posix) and is_ordinary(step, :windows))
+  } by {
+    portable_name_is_ordinary(step)
   }
 }

@@ -1,12 +1,16 @@
 // Translates paths between the two styles, by a map of the folders that are the same place.
+part proofs/translation
+
 import ./clean_path { CleanPath }
 import ./folders { Folders }
+import ./meaning { first_unportable }
 import ./roots { BadRoot, Style, current_folder }
 import ./unsafe_names { is_portable_name }
 
 // A pair's two folders have the same place in their lists.
 pub type PathMap { windows: Folders, posix: Folders }
   claim @windows.list.size == @posix.list.size
+  claim are_absolute(@windows.list, :windows) and are_absolute(@posix.list, :posix)
 
 // Why a map can't be made. The position counts from 1.
 pub data BadPair { position: Int, reason: PairProblem }
@@ -90,7 +94,16 @@ fn PathMap.folders(self, style: Style) -> read Folders {
 }
 
 fn check_portable(steps: [Text]) fails NoTranslation {
+  claim succeeds == (first_unportable(steps) is none)
+  claim if first_unportable(steps) is some(at) {
+    fails :unportable_name(name) and name == steps[at]
+  }
+
   for step in steps {
     if step != ".." and not is_portable_name(step) { fail :unportable_name(step) }
   }
+}
+
+spec fn are_absolute(folders: [CleanPath], style: Style) -> Bool {
+  every folder in folders { folder.root.is_absolute(style) and folder.suits(style) }
 }

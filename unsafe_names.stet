@@ -2,7 +2,7 @@
 // and those that can't be carried from one style to the other.
 part proofs/unsafe_names
 
-import ./meaning { is_device, is_ignored, is_ordinary, names_a_device }
+import ./meaning { is_device, is_ignored, is_ordinary, is_portable, names_a_device }
 import ./roots { Style }
 
 pub fn is_unsafe_name(name: Str, style: Style) -> Bool {
@@ -22,6 +22,8 @@ pub fn is_unsafe_name(name: Str, style: Style) -> Bool {
 
 // Whether a name means the same in both styles.
 pub fn is_portable_name(name: Str) -> Bool {
+  claim result == is_portable(name)
+
   name.bytes.all(byte => byte >= ' ' and byte is not '\\' | '<' | '>' | ':' | '"' | '|' | '?' | '*')
     and not name.ends_with(".")
     and not name.ends_with(" ")

@@ -92,3 +92,21 @@ proof fn joining_simplifies(
   walks.walk_adds_no_byte(base.steps, path.steps, is_anchored, '/')
   walks.walk_adds_no_byte(base.steps, path.steps, is_anchored, style.separator)
 }
+
+proof fn answer_reads_back(map: PathMap, path: Str, style: Style) {
+  require translate(map, path, style) succeeds
+
+  spec parsed = CleanPath.parse(path, style)
+  spec answer = map.translated(parsed, style)
+  claim CleanPath.parse(translate(map, path, style), opposite(style)) == answer
+  claim map.translated(answer, opposite(style)) == parsed
+
+  translation_is_undone(map, parsed, style)
+  reads_back(answer, opposite(style))
+}
+
+proof fn portable_name_is_ordinary(name: [u8]) {
+  claim if is_name(name) and meaning.is_portable(name) {
+    is_ordinary(name, :posix) and is_ordinary(name, :windows)
+  }
+}
