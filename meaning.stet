@@ -2,6 +2,7 @@
 // calls none of the package's code, and has to stay that way, so that one slip can't change both.
 import ./roots { BadRoot, Style }
 import ./steps { is_name, walked }
+import ./translation { PairProblem }
 
 // A path as it was given, with nothing simplified. Its volume is spelled as in a clean path, so
 // it's like `C:` or `\\server\share`, or else empty. Its parts follow the volume.
@@ -169,4 +170,31 @@ spec fn is_port_number(text: [u8]) -> Bool {
 // Whether there's nothing but spaces before the first dot.
 pub spec fn is_ignored(ending: [u8]) -> Bool {
   every i in 0..ending.find_or_end('.') { ending[i] == ' ' }
+}
+
+// The folder that an absolute path names.
+pub spec fn Reading.place(self) -> Place {
+  Place { volume: @volume, names: walked([], @parts, true) }
+}
+
+// One of a pair's folders. It's only meaningful if the pair is good.
+pub spec fn folder_of(pair: (Text, Text), style: Style) -> Place {
+  text = if style == :windows { pair.0 } else { pair.1 }
+  if reading(text, style) returns folder { folder.place() } else { Place { volume: "", names: [] } }
+}
+
+// What's wrong with a pair that follows the `earlier` ones, if anything is.
+pub spec fn pair_problem(earlier: [(Text, Text)], pair: (Text, Text)) -> PairProblem? {
+  windows = reading(pair.0, :windows) catch problem { return :malformed(problem) }
+  if not windows.is_fully_absolute(:windows) or not pair.1.starts_with("/") { return :not_absolute }
+  is_repeated = any other in earlier {
+    folder_of(other, :windows) == folder_of(pair, :windows)
+      or folder_of(other, :posix) == folder_of(pair, :posix)
+  }
+
+  if is_repeated { :repeated_folder } else { none }
+}
+
+pub spec fn are_good_pairs(pairs: [(Text, Text)]) -> Bool {
+  every at, pair in pairs { pair_problem(pairs[..at], pair) is none }
 }

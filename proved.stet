@@ -3,11 +3,11 @@ part proofs/proved
 
 import ./clean_path { CleanPath, reads_back, with_own_separators }
 import ./meaning {
-  Reading, Shell, clean_text, combined, followed, is_network_path, is_ordinary, opposite, reading,
-  server_and_share, with_backslashes,
+  Reading, Shell, are_good_pairs, clean_text, combined, followed, is_network_path, is_ordinary,
+  opposite, pair_problem, reading, server_and_share, with_backslashes,
 }
 import ./pathclean {
-  BadRoot, Escape, NoRoute, PathMap, Style, clean, confine, join, relative, translate,
+  BadRoot, Escape, NoRoute, PathMap, Style, clean, confine, join, path_map, relative, translate,
 }
 import ./roots { current_folder }
 import ./steps as walks {
@@ -279,6 +279,17 @@ pub proof fn rooted_path_is_never_confined(root: Str, path: Str, style: Style) {
   // Any other path is taken to be relative.
   claim if not has_separator and not has_drive {
     CleanPath.parse(path, style).root == current_folder
+  }
+}
+
+pub proof fn when_a_map_can_be_made(pairs: [(Text, Text)]) {
+  claim (path_map(pairs) succeeds) == are_good_pairs(pairs)
+
+  // The first bad pair is the one that's reported.
+  claim if path_map(pairs) fails bad {
+    1 <= bad.position <= pairs.size
+      and are_good_pairs(pairs[..bad.position - 1])
+      and pair_problem(pairs[..bad.position - 1], pairs[bad.position - 1]) == bad.reason
   }
 }
 

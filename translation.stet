@@ -3,7 +3,7 @@ part proofs/translation
 
 import ./clean_path { CleanPath }
 import ./folders { Folders }
-import ./meaning { first_unportable }
+import ./meaning { Place, are_good_pairs, first_unportable, folder_of, pair_problem }
 import ./roots { BadRoot, Style, current_folder }
 import ./unsafe_names { is_portable_name }
 
@@ -46,8 +46,21 @@ pub NoTranslation is Shown {
 }
 
 pub fn map_of(pairs: [(Text, Text)]) -> PathMap fails BadPair {
+  claim succeeds == are_good_pairs(pairs)
+  claim if succeeds { result.is_made_of(pairs) }
+  claim if fails bad {
+    1 <= bad.position <= pairs.size
+      and are_good_pairs(pairs[..bad.position - 1])
+      and pair_problem(pairs[..bad.position - 1], pairs[bad.position - 1]) == bad.reason
+  }
+
   var windows = Folders.new(), posix = Folders.new()
   for index, pair in pairs {
+    invariant are_good_pairs(pairs[..index])
+    invariant are_absolute(windows.list, :windows) and are_absolute(posix.list, :posix)
+    invariant are_folders_of(windows.list, pairs[..index], :windows)
+    invariant are_folders_of(posix.list, pairs[..index], :posix)
+
     position = index + 1
     (windows_folder, posix_folder) = {
       (CleanPath.parse(pair.0, :windows), CleanPath.parse(pair.1, :posix))
@@ -59,6 +72,8 @@ pub fn map_of(pairs: [(Text, Text)]) -> PathMap fails BadPair {
       fail BadPair { position, reason: :not_absolute }
     }
 
+    proof repeats_match(windows.list, pairs[..index], windows_folder, :windows)
+    proof repeats_match(posix.list, pairs[..index], posix_folder, :posix)
     if not windows.add(windows_folder) or not posix.add(posix_folder) {
       fail BadPair { position, reason: :repeated_folder }
     }
@@ -106,4 +121,17 @@ fn check_portable(steps: [Text]) fails NoTranslation {
 
 spec fn are_absolute(folders: [CleanPath], style: Style) -> Bool {
   every folder in folders { folder.root.is_absolute(style) and folder.suits(style) }
+}
+
+internal spec fn PathMap.is_made_of(self, pairs: [(Text, Text)]) -> Bool {
+  are_folders_of(@windows.list, pairs, :windows) and are_folders_of(@posix.list, pairs, :posix)
+}
+
+spec fn are_folders_of(folders: [CleanPath], pairs: [(Text, Text)], style: Style) -> Bool {
+  folders.size == pairs.size
+    and every at, folder in folders { place_of(folder) == folder_of(pairs[at], style) }
+}
+
+spec fn place_of(path: CleanPath) -> Place {
+  Place { volume: path.root.volume.spelling(), names: path.steps }
 }
