@@ -148,7 +148,8 @@ pub fn CleanPath.route_to(self, target: CleanPath) -> CleanPath fails NoRoute {
 
 // Returns this path with `folder` in place of its root and its first `depth` names.
 pub fn CleanPath.moved(self, depth: Size, folder: CleanPath) -> CleanPath {
-  proved require @root.is_anchored, depth <= @steps.size
+  proved require @root.is_anchored, folder.root.is_anchored, depth <= @steps.size
+  claim result.root == folder.root and result.steps == folder.steps + @steps[depth..]
 
   CleanPath { root: folder.root, steps: folder.steps + @steps[depth..] }
 }

@@ -177,6 +177,11 @@ pub spec fn Reading.place(self) -> Place {
   Place { volume: @volume, names: walked([], @parts, true) }
 }
 
+// Whether this folder is the other, or lies above it.
+pub spec fn Place.covers(self, other: Place) -> Bool {
+  @volume == other.volume and @names.is_prefix_of(other.names)
+}
+
 // One of a pair's folders. It's only meaningful if the pair is good.
 pub spec fn folder_of(pair: (Text, Text), style: Style) -> Place {
   text = if style == :windows { pair.0 } else { pair.1 }
@@ -197,4 +202,16 @@ pub spec fn pair_problem(earlier: [(Text, Text)], pair: (Text, Text)) -> PairPro
 
 pub spec fn are_good_pairs(pairs: [(Text, Text)]) -> Bool {
   every at, pair in pairs { pair_problem(pairs[..at], pair) is none }
+}
+
+// Whether any pair's folder covers a place, and has more than `depth` names.
+pub spec fn is_covered_below(
+  pairs: [(Text, Text)],
+  place: Place,
+  depth: Int,
+  style: Style,
+) -> Bool {
+  any pair in pairs {
+    folder_of(pair, style).covers(place) and folder_of(pair, style).names.size > depth
+  }
 }

@@ -3,17 +3,19 @@ part proofs/proved
 
 import ./clean_path { CleanPath, reads_back, with_own_separators }
 import ./meaning {
-  Reading, Shell, are_good_pairs, clean_text, combined, followed, is_network_path, is_ordinary,
-  opposite, pair_problem, reading, server_and_share, with_backslashes,
+  Place, Reading, Shell, are_good_pairs, clean_text, combined, first_unportable, folder_of,
+  followed, is_covered_below, is_network_path, is_ordinary, opposite, pair_problem, reading,
+  server_and_share, with_backslashes,
 }
 import ./pathclean {
-  BadRoot, Escape, NoRoute, PathMap, Style, clean, confine, join, path_map, relative, translate,
+  BadRoot, Escape, NoRoute, NoTranslation, PathMap, Style, clean, confine, join, path_map, relative,
+  translate,
 }
 import ./roots { current_folder }
 import ./steps as walks {
   are_simplified, climb_stays_visible, climbs, is_name, walk_stays_simplified, walked,
 }
-import ./translation { translation_is_undone }
+import ./translation { absolute_path_uses_pair, lookup_matches_pairs, translation_is_undone }
 
 pub proof fn only_network_and_device_paths_can_be_malformed(path: Str, style: Style) {
   spec text = with_own_separators(path, style)
@@ -291,6 +293,81 @@ pub proof fn when_a_map_can_be_made(pairs: [(Text, Text)]) {
       and are_good_pairs(pairs[..bad.position - 1])
       and pair_problem(pairs[..bad.position - 1], pairs[bad.position - 1]) == bad.reason
   }
+}
+
+pub proof fn what_translate_returns_without_a_pair(map: PathMap, path: Str, style: Style) {
+  claim if reading(path, style) fails problem {
+    translate(map, path, style) fails BadRoot(given) and given == problem
+  }
+
+  claim if reading(path, style) returns given
+      and not given.is_relative()
+      and not given.is_fully_absolute(style) {
+    translate(map, path, style) fails NoTranslation.needs_current_folder
+  }
+
+  claim if reading(path, style) returns given and given.is_relative() {
+    steps = walked([], given.parts, false)
+    if first_unportable(steps) is some(at) {
+      translate(map, path, style) fails NoTranslation.unportable_name(name) and name == steps[at]
+    } else {
+      translate(map, path, style) == clean_text(given, opposite(style))
+    }
+  }
+
+  prove "{Char(opposite(style).separator)}".bytes == [opposite(style).separator]
+}
+
+pub proof fn uncovered_path_is_refused(pairs: [(Text, Text)], path: Str, style: Style) {
+  require path_map(pairs) succeeds, reading(path, style) succeeds
+  require reading(path, style).is_fully_absolute(style)
+  require every pair in pairs {
+    not folder_of(pair, style).covers(reading(path, style).place())
+  }
+
+  claim translate(path_map(pairs), path, style) fails NoTranslation.no_pair
+
+  lookup_matches_pairs(path_map(pairs), pairs, CleanPath.parse(path, style), style)
+}
+
+// This only asks which pairs are in the list, so their order can't change the answer.
+pub proof fn what_translate_returns_by_a_pair(
+  pairs: [(Text, Text)],
+  pair: (Text, Text),
+  path: Str,
+  style: Style,
+) {
+  require path_map(pairs) succeeds, reading(path, style) succeeds
+  require reading(path, style).is_fully_absolute(style)
+
+  spec map = path_map(pairs)
+  spec other = opposite(style)
+  spec given = reading(path, style).place()
+  spec from = folder_of(pair, style)
+  spec to = folder_of(pair, other)
+
+  // The pair is the deepest that covers the path.
+  require pairs.has(pair), from.covers(given)
+  require not is_covered_below(pairs, given, from.names.size, style)
+
+  spec names = given.names[from.names.size..]
+  spec answer = Place { volume: to.volume, names: to.names + names }
+
+  claim if first_unportable(names) is some(at) {
+    translate(map, path, style) fails NoTranslation.unportable_name(name) and name == names[at]
+  } else if is_covered_below(pairs, answer, to.names.size, other) {
+    translate(map, path, style) fails NoTranslation.hidden
+  } else {
+    translate(map, path, style) == clean_text(
+      Reading { volume: answer.volume, is_absolute: true, parts: answer.names },
+      other,
+    )
+  }
+
+  parsed = CleanPath.parse(path, style)
+  if pairs.find(pair) is some(at) { absolute_path_uses_pair(map, pairs, parsed, style, at) }
+  if map.translated(parsed, style) returns moved { walks.walk_down([], moved.steps, true) }
+  prove "{Char(other.separator)}".bytes == [other.separator]
 }
 
 pub proof fn translating_back_gives_the_original(map: PathMap, path: Str, style: Style) {

@@ -132,6 +132,6 @@ spec fn are_folders_of(folders: [CleanPath], pairs: [(Text, Text)], style: Style
     and every at, folder in folders { place_of(folder) == folder_of(pairs[at], style) }
 }
 
-spec fn place_of(path: CleanPath) -> Place {
+pub spec fn place_of(path: CleanPath) -> Place {
   Place { volume: path.root.volume.spelling(), names: path.steps }
 }

@@ -33,3 +33,66 @@ proof fn repeats_match(
     roots.spelling_tells_volumes_apart(listed.root, folder.root, style)
   }
 }
+
+// What the tree finds, in terms of the pairs that it was made from.
+pub proof fn lookup_matches_pairs(
+  map: PathMap,
+  pairs: [(Text, Text)],
+  path: CleanPath,
+  style: Style,
+) {
+  require map.is_made_of(pairs), path.root.is_absolute(style), path.suits(style)
+
+  spec folders = map.folders(style).list
+  claim every at, pair in pairs {
+    folder_of(pair, style).covers(place_of(path)) == folders[at].covers(path)
+  }
+
+  prove every folder in folders {
+    place_of(folder).covers(place_of(path)) == folder.covers(path)
+  } by {
+    roots.spelling_tells_volumes_apart(folder.root, path.root, style)
+  }
+}
+
+pub proof fn absolute_path_uses_pair(
+  map: PathMap,
+  pairs: [(Text, Text)],
+  path: CleanPath,
+  style: Style,
+  at: Int,
+) {
+  require map.is_made_of(pairs), path.root.is_absolute(style), path.suits(style)
+  require 0 <= at < pairs.size
+
+  spec from = folder_of(pairs[at], style)
+  spec to = folder_of(pairs[at], style.other())
+
+  require from.covers(place_of(path))
+  require not meaning.is_covered_below(pairs, place_of(path), from.names.size, style)
+
+  spec names = path.steps[from.names.size..]
+  spec place = Place { volume: to.volume, names: to.names + names }
+  spec is_hidden = meaning.is_covered_below(pairs, place, to.names.size, style.other())
+
+  claim if first_unportable(names) is some(bad) {
+    map.translated(path, style) fails :unportable_name(name) and name == names[bad]
+  }
+
+  claim if first_unportable(names) is none and is_hidden {
+    map.translated(path, style) fails :hidden
+  }
+
+  claim if first_unportable(names) is none and not is_hidden {
+    place_of(map.translated(path, style)) == place and map.translated(path, style).root.is_anchored
+  }
+
+  lookup_matches_pairs(map, pairs, path, style)
+  prove map.folders(style).deepest_covering(path) == at
+  folder = map.folders(style.other()).list[at]
+  if first_unportable(names) is none and path.moved(from.names.size, folder) returns answer {
+    prove place_of(answer) == place
+    lookup_matches_pairs(map, pairs, answer, style.other())
+    prove (map.folders(style.other()).deepest_covering(answer) == at) == not is_hidden
+  }
+}
