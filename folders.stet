@@ -7,6 +7,7 @@ import ./roots { Root }
 // A list of different folders. They're also kept as a tree, so that looking a path up takes one
 // step for each of its names, however many folders there are.
 pub type Folders { pub readonly list: List<CleanPath> = [], tree: Tree = Map() }
+  // Each listed folder leads to a node that has its place, and no other node has one.
   claim every at, folder in @list {
     node_of(@tree, folder.root, folder.steps) is some(node) and @tree.value_at(node) == at
   }
@@ -31,14 +32,7 @@ pub fn Folders.add(edit self, take folder: CleanPath) -> Bool {
   claim result == not (old @list).has(old folder)
   claim @list == if result { old @list + [old folder] } else { old @list }
 
-  spec before = @tree
   node = grow_to(edit @tree, folder)
-  prove every listed in @list {
-    node_of(@tree, listed.root, listed.steps) == node_of(before, listed.root, listed.steps)
-  } by {
-    nodes_stay(before, @tree, listed.root, listed.steps)
-  }
-
   if @tree.value_at(node) is some(at) {
     proof one_path_to_a_node(@tree, folder.root, folder.steps, @list[at].root, @list[at].steps)
     return false
@@ -47,12 +41,6 @@ pub fn Folders.add(edit self, take folder: CleanPath) -> Bool {
   spec grown = @tree
   @tree.value_at(node) = @list.size
   proof nodes_stay(grown, @tree, folder.root, folder.steps)
-  prove every listed in @list {
-    node_of(@tree, listed.root, listed.steps) == node_of(grown, listed.root, listed.steps)
-  } by {
-    nodes_stay(grown, @tree, listed.root, listed.steps)
-  }
-
   @list.push(folder)
   true
 }
@@ -65,7 +53,6 @@ fn grow_to(edit tree: Tree, folder: CleanPath) -> Int {
   var node = tree.position_or_insert(:top(folder.root), none)
   for depth, name in folder.steps {
     invariant node_of(tree, folder.root, folder.steps[..depth]) == node
-    invariant has_grown(old tree, tree)
 
     spec before = tree
     node = tree.position_or_insert(:child(node, name), none)

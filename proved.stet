@@ -314,8 +314,6 @@ pub proof fn what_translate_returns_without_a_pair(map: PathMap, path: Str, styl
       translate(map, path, style) == clean_text(given, opposite(style))
     }
   }
-
-  prove "{Char(opposite(style).separator)}".bytes == [opposite(style).separator]
 }
 
 pub proof fn uncovered_path_is_refused(pairs: [(Text, Text)], path: Str, style: Style) {

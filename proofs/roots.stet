@@ -47,16 +47,3 @@ pub proof fn share_reads_back(volume: [u8], server: [u8], share: [u8]) {
   require volume == `\\` + server + `\` + share, not server.has('\\')
   claim volume[2..].cut('\\') == (server, some(share))
 }
-
-pub proof fn spelling_tells_volumes_apart(first: Root, second: Root, style: Style) {
-  require first.suits(style), second.suits(style)
-  claim if first.volume.spelling() == second.volume.spelling() { first.volume == second.volume }
-
-  if first.volume is :share(server, share) {
-    share_reads_back(first.volume.spelling(), server, share)
-  }
-
-  if second.volume is :share(server, share) {
-    share_reads_back(second.volume.spelling(), server, share)
-  }
-}

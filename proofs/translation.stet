@@ -9,9 +9,7 @@ pub proof fn translation_is_undone(map: PathMap, path: CleanPath, style: Style) 
   claim map.translated(answer, style.other()) == path
 
   if map.folders(style).deepest_covering(path) is some(pair) {
-    depth = map.folders(style).list[pair].steps.size
     other = map.folders(style.other()).list[pair]
-    prove answer.steps[other.steps.size..] == path.steps[depth..]
     prove answer.moved(other.steps.size, map.folders(style).list[pair]) == path
   }
 }
@@ -26,12 +24,6 @@ proof fn repeats_match(
   require are_absolute(folders, style), are_folders_of(folders, pairs, style)
   require folder.root.is_absolute(style), folder.suits(style)
   claim folders.has(folder) == any pair in pairs { folder_of(pair, style) == place_of(folder) }
-
-  prove every listed in folders {
-    (place_of(listed) == place_of(folder)) == (listed == folder)
-  } by {
-    roots.spelling_tells_volumes_apart(listed.root, folder.root, style)
-  }
 }
 
 // What the tree finds, in terms of the pairs that it was made from.
@@ -50,11 +42,10 @@ pub proof fn lookup_matches_pairs(
 
   prove every folder in folders {
     place_of(folder).covers(place_of(path)) == folder.covers(path)
-  } by {
-    roots.spelling_tells_volumes_apart(folder.root, path.root, style)
   }
 }
 
+// The deepest pair that covers a path settles its translation.
 pub proof fn absolute_path_uses_pair(
   map: PathMap,
   pairs: [(Text, Text)],
