@@ -83,8 +83,8 @@ never changes a translation. A path is cleaned first too.
   by the remaining names.
 
 Drives and shares match in either case, but **names match only if their case does,** as in a route.
-So above, no pair covers `C:\Proj\a.c`, and `C:\proj\Cache` isn't hidden. Two POSIX paths that differ
-only in case can become one file on Windows.
+So above, no pair covers `C:\Proj\a.c`, and `C:\proj\Cache` isn't hidden. Two POSIX paths that
+differ only in case can become one file on Windows.
 
 ## Failures
 | Failure | From | When |
@@ -112,8 +112,8 @@ the first `reason` of these that applies.
 
 ## What's proved
 These hold for every text, in both styles. They're stated in proved.stet, in the terms of
-meaning.stet, which defines roots, ordinary names and a shell without calling the package's code.
-- Every call refuses a malformed Windows root, with the reason in the table above.
+meaning.stet, which defines roots, names, pairs and a shell without calling the package's code.
+- Every call refuses a malformed Windows root, with the reason in the tables above.
 - Otherwise `clean` and `join` return exactly the text that those definitions give.
 - A cleaned path has the same root, and leads a shell to the same folder, wherever it starts.
 - Cleaning a clean path changes nothing, and what `join` returns is clean.
@@ -127,9 +127,17 @@ meaning.stet, which defines roots, ordinary names and a shell without calling th
   none of which is `..` or unsafe. It leads a shell to the root's folder or beneath it.
 - `confine` refuses every path that begins with a separator or a drive, or that climbs above the
   root at any point. Under a well-formed root, it allows every other path that has no unsafe name.
-- The unsafe names are exactly those in the table above, with the devices that NOTES.md lists.
+- The unsafe names are exactly those in the table of failures, with the devices that NOTES.md lists.
 - A `NoRoute` or an `Escape` gives the first of its reasons in that table that applies. The unsafe
   name that's reported is the first that's left after cleaning.
+- `path_map` accepts exactly the lists that have no bad pair. Otherwise it reports the first, with
+  the first reason that applies.
+- `translate` gives the first refusal in the table that applies, and otherwise exactly the text that
+  "Translating" describes. That depends on which pairs the map has, and not on their order.
+- Translating an answer back with the same map succeeds, and gives exactly the cleaned original.
+- A translated path is clean, and is absolute exactly when the original was.
+- When a relative path is translated, `confine` allows the answer exactly when it allows the
+  original, each under any well-formed root of its own style.
 - Every call ends, and none can panic, short of running out of memory (pathclean.stet).
 
 The proofs stop at meaning.stet. They can't show that a real system reads a path as it says, or
@@ -142,6 +150,8 @@ No rule is left to a check at run time, and no test runs on Windows itself.
 - That the definitions say what was meant. pathclean.tests has examples, including every device and
   every ASCII character in a name. tests/model.tests compares the calls with a separately written
   shell, on every short path, on names with spaces and in other scripts, and on generated paths.
+  It compares translation with a search through the list of pairs, and tests/translation.tests has
+  examples of each rule.
 - The failures' messages.
-- That paths of millions of steps or bytes finish (test/long_paths.stet). No limit on time or memory
-  is proved.
+- That paths of millions of steps or bytes finish, as does a map of 500,000 pairs
+  (test/long_paths.stet). No limit on time or memory is proved.

@@ -1,5 +1,5 @@
-// Cleans file paths by their text alone. It never looks at a file system, so it knows nothing of
-// symbolic links.
+// Cleans and translates file paths by their text alone. It never looks at a file system, so it
+// knows nothing of symbolic links.
 
 pub module
 
