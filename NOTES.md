@@ -1,7 +1,12 @@
 # Notes
 
 ## Open questions about the spec
-None.
+- **What should become of a POSIX name that already has a stand-in,** such as U+F03A? The ticket on
+  colons and wildcards would carry it over as it is, but it would come back as `:`, which breaks
+  rule 7, and two POSIX files would become one on Windows. So it's refused as an unportable name,
+  though it used to be translated. Every other refusal comes first, even `hidden`, so only paths
+  that would break rule 7 are affected. Allowing them takes an exception to rule 7, or an escape,
+  which rule 11 forbids.
 
 ## Rules that must always hold
 1. A cleaned path leads to the same place as the path that I gave, from the same root. A join leads
@@ -16,6 +21,9 @@ None.
 8. A translated path is clean, and is absolute exactly when the original was.
 9. When a relative path is translated, a confined join allows the answer exactly when it allows the
    original, each under a well-formed root of its own style.
+10. A name that's carried into a Windows path never has any of `" * : < > ? |`.
+11. Translation changes nothing in a name but those seven characters and their stand-ins, one for
+    one.
 
 ## Other rules
 - The empty path is the current folder, `.`.
@@ -38,3 +46,9 @@ None.
 - Windows device paths, which begin with `\\?\`, `\\.\` or `\??\`, are refused.
 - `C:b`, joined to a base that names no drive, such as `a` or `\a`, is `C:b`.
 - The paths in one call of `clean`, `join`, `relative` or `confine` share one style.
+- Each of the seven characters has a stand-in, at U+F000 plus its own code. In a name that's carried
+  over, the character becomes its stand-in from POSIX, and the stand-in its character from Windows.
+- A name is unportable if it has a backslash or a character below the space, ends in a dot or a
+  space, or is a Windows device. So is a Windows name with one of the seven characters. The refusal
+  gives the name as it was written.
+- Nothing is swapped in a pair's own folders. Whether an answer is hidden is judged after the swap.
