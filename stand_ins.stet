@@ -1,0 +1,25 @@
+// Swaps the characters that a Windows name can't have with the stand-ins that it has instead.
+import ./roots { Style }
+
+// A stand-in's code is this plus its character's.
+const offset = 0xf000
+
+// Whether this is the code of one of the seven characters that have a stand-in.
+pub fn is_reserved(code: Int) -> Bool { code is '"' | '*' | ':' | '<' | '>' | '?' | '|' }
+
+// Returns a name that's written in `style` as the other style writes it.
+pub fn swapped(name: Str, style: Style) -> Text {
+  var text = ""
+  for char in name.chars { text.push_char(swapped_char(char, style)) }
+
+  text
+}
+
+fn swapped_char(char: Char, style: Style) -> Char {
+  code = Int(char)
+  match style {
+    :posix if is_reserved(code) => Char(u32(code + offset))
+    :windows if is_reserved(code - offset) => Char(u32(code - offset))
+    else => char
+  }
+}
