@@ -3,6 +3,7 @@ part proofs/clean_path
 
 import ./meaning { Reading, is_ordinary, reading, with_backslashes }
 import ./roots { Root, Style, current_folder, has_own_separators, split_root }
+import ./stand_ins { swapped_steps }
 import ./steps as walks { are_simplified, follow, is_name, simplify, walked }
 import ./unsafe_names { is_unsafe_name }
 
@@ -146,12 +147,17 @@ pub fn CleanPath.route_to(self, target: CleanPath) -> CleanPath fails NoRoute {
   CleanPath { root: current_folder, steps }
 }
 
-// Returns this path with `folder` in place of its root and its first `depth` names.
-pub fn CleanPath.moved(self, depth: Size, folder: CleanPath) -> CleanPath {
+// Carries this path from `style` to the other, with `folder` in place of its root and its first
+// `depth` names.
+pub fn CleanPath.moved(self, depth: Size, folder: CleanPath, style: Style) -> CleanPath {
   proved require @root.is_anchored, folder.root.is_anchored, depth <= @steps.size
-  claim result.root == folder.root and result.steps == folder.steps + @steps[depth..]
 
-  CleanPath { root: folder.root, steps: folder.steps + @steps[depth..] }
+  CleanPath { root: folder.root, steps: folder.steps + swapped_steps(@steps[depth..], style) }
+}
+
+// Carries all of this path's steps from `style` to the other.
+pub fn CleanPath.swapped(self, style: Style) -> CleanPath {
+  CleanPath { root: @root, steps: swapped_steps(@steps, style) }
 }
 
 pub fn CleanPath.written(self, style: Style) -> Text {

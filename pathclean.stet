@@ -43,8 +43,11 @@ pub type PairProblem = translation.PairProblem
 //   `\a` and `C:a` do.
 // - :no_pair if it's absolute, and no pair covers it.
 // - :unportable_name(name) for the first name to be carried over that has a character below the
-//   space or one of `\ < > : " | ? *`, ends in a dot or a space, or is a Windows device.
+//   space or a backslash, ends in a dot or a space, or is a Windows device. A Windows name can't
+//   have any of `" * : < > ? |` either. The name is given as it was written.
 // - :hidden if a deeper pair's folder covers the answer, which may then name another place.
+// - :unportable_name(name) for the first POSIX name to be carried over that already has a stand-in,
+//   since it would come back as another name.
 pub type NoTranslation = translation.NoTranslation
 
 // Returns the path without doubled or trailing separators, "." steps, or any ".." that can be
@@ -91,7 +94,9 @@ pub fn path_map(pairs: [(Text, Text)]) -> PathMap fails BadPair {
 
 // Returns the clean path, in the other style, of a path that's written in `style`. A relative path
 // keeps its steps. An absolute one uses the deepest pair whose folder is that path or lies above
-// it. Translating the answer back gives exactly `clean(path)`.
+// it. In the names that are carried over, each of `" * : < > ? |` becomes its stand-in on Windows,
+// which is at U+F000 plus its code, and each stand-in becomes its character on POSIX. Translating
+// the answer back gives exactly `clean(path)`.
 pub fn translate(map: PathMap, path: Str, style: Style) -> Text fails BadRoot | NoTranslation {
   claim terminates
 

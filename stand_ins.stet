@@ -7,8 +7,16 @@ const offset = 0xf000
 // Whether this is the code of one of the seven characters that have a stand-in.
 pub fn is_reserved(code: Int) -> Bool { code is '"' | '*' | ':' | '<' | '>' | '?' | '|' }
 
+fn is_stand_in(code: Int) -> Bool { is_reserved(code - offset) }
+
+pub fn has_stand_in(name: Str) -> Bool { name.chars.any(char => is_stand_in(Int(char))) }
+
+pub fn swapped_steps(steps: [Text], style: Style) -> List<Text> {
+  steps.map(step => swapped(step, style))
+}
+
 // Returns a name that's written in `style` as the other style writes it.
-pub fn swapped(name: Str, style: Style) -> Text {
+fn swapped(name: Str, style: Style) -> Text {
   var text = ""
   for char in name.chars { text.push_char(swapped_char(char, style)) }
 
@@ -19,7 +27,7 @@ fn swapped_char(char: Char, style: Style) -> Char {
   code = Int(char)
   match style {
     :posix if is_reserved(code) => Char(u32(code + offset))
-    :windows if is_reserved(code - offset) => Char(u32(code - offset))
+    :windows if is_stand_in(code) => Char(u32(code - offset))
     else => char
   }
 }

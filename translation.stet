@@ -5,6 +5,7 @@ import ./clean_path { CleanPath }
 import ./folders { Folders }
 import ./meaning { Place, are_good_pairs, first_unportable, folder_of, pair_problem }
 import ./roots { BadRoot, Style, current_folder }
+import ./stand_ins { has_stand_in }
 import ./unsafe_names { is_portable_name }
 
 // A pair's two folders have the same place in their lists.
@@ -86,8 +87,9 @@ pub fn map_of(pairs: [(Text, Text)]) -> PathMap fails BadPair {
 internal fn PathMap.translated(self, path: CleanPath, style: Style) -> CleanPath
     fails NoTranslation {
   if path.root == current_folder {
-    check_portable(path.steps)
-    return path
+    check_portable(path.steps, style)
+    check_reversible(path.steps, style)
+    return path.swapped(style)
   }
 
   if not path.root.is_absolute(style) { fail :needs_current_folder }
@@ -96,11 +98,12 @@ internal fn PathMap.translated(self, path: CleanPath, style: Style) -> CleanPath
   to = @folders(style.other())
   pair = from.deepest_covering(path) else fail :no_pair
   depth = from.list[pair].steps.size
-  check_portable(path.steps[depth..])
+  check_portable(path.steps[depth..], style)
 
   // The pair's other folder covers the answer, so any that's found instead is deeper.
-  answer = path.moved(depth, to.list[pair])
+  answer = path.moved(depth, to.list[pair], style)
   if to.deepest_covering(answer) != pair { fail :hidden }
+  check_reversible(path.steps[depth..], style)
   answer
 }
 
@@ -108,14 +111,23 @@ fn PathMap.folders(self, style: Style) -> read Folders {
   if style == :windows { @windows } else { @posix }
 }
 
-fn check_portable(steps: [Text]) fails NoTranslation {
+fn check_portable(steps: [Text], style: Style) fails NoTranslation {
   claim succeeds == (first_unportable(steps) is none)
   claim if first_unportable(steps) is some(at) {
     fails :unportable_name(name) and name == steps[at]
   }
 
   for step in steps {
-    if step != ".." and not is_portable_name(step) { fail :unportable_name(step) }
+    if step != ".." and not is_portable_name(step, style) { fail :unportable_name(step) }
+  }
+}
+
+// A stand-in that's already in a POSIX name would come back from Windows as its character, and so
+// name another file. This is checked last, so that it never takes the place of another refusal.
+fn check_reversible(steps: [Text], style: Style) fails NoTranslation {
+  if style == :windows { return }
+  for step in steps {
+    if has_stand_in(step) { fail :unportable_name(step) }
   }
 }
 

@@ -4,6 +4,7 @@ part proofs/unsafe_names
 
 import ./meaning { is_device, is_ignored, is_ordinary, is_portable, names_a_device }
 import ./roots { Style }
+import ./stand_ins { is_reserved }
 
 pub fn is_unsafe_name(name: Str, style: Style) -> Bool {
   claim result == not is_ordinary(name, style)
@@ -20,11 +21,12 @@ pub fn is_unsafe_name(name: Str, style: Style) -> Bool {
     or is_device_name(name)
 }
 
-// Whether a name means the same in both styles.
-pub fn is_portable_name(name: Str) -> Bool {
+// Whether a name that's written in `style` can be carried to the other.
+pub fn is_portable_name(name: Str, style: Style) -> Bool {
   claim result == is_portable(name)
 
-  name.bytes.all(byte => byte >= ' ' and byte is not '\\' | '<' | '>' | ':' | '"' | '|' | '?' | '*')
+  name.bytes.all(byte => byte >= ' ' and byte != '\\')
+    and (style == :posix or not name.bytes.any(byte => is_reserved(byte)))
     and not name.ends_with(".")
     and not name.ends_with(" ")
     and not is_device_name(name)

@@ -10,7 +10,7 @@ pub proof fn translation_is_undone(map: PathMap, path: CleanPath, style: Style) 
 
   if map.folders(style).deepest_covering(path) is some(pair) {
     other = map.folders(style.other()).list[pair]
-    prove answer.moved(other.steps.size, map.folders(style).list[pair]) == path
+    prove answer.moved(other.steps.size, map.folders(style).list[pair], style.other()) == path
   }
 }
 
@@ -81,7 +81,7 @@ pub proof fn absolute_path_uses_pair(
   lookup_matches_pairs(map, pairs, path, style)
   prove map.folders(style).deepest_covering(path) == at
   folder = map.folders(style.other()).list[at]
-  if first_unportable(names) is none and path.moved(from.names.size, folder) returns answer {
+  if first_unportable(names) is none and path.moved(from.names.size, folder, style) returns answer {
     prove place_of(answer) == place
     lookup_matches_pairs(map, pairs, answer, style.other())
     prove (map.folders(style.other()).deepest_covering(answer) == at) == not is_hidden

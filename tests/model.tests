@@ -225,6 +225,8 @@ const names: List<Text> = [
   ". ",
   ".. ",
   "Com5.log",
+  "<a*b>",
+  "a\u{f03a}b",
   "a\0b",
   "a-very-long-name-".repeat(20),
 ]
@@ -325,7 +327,28 @@ fn folder_of(pair: (Text, Text), style: Style) -> Text {
   as_folder(clean(if style == :windows { pair.0 } else { pair.1 }, style), style)
 }
 
-fn is_portable(name: Str) -> Bool {
+const stand_ins: List<(Text, Text)> = [
+  (`"`, "\u{f022}"),
+  ("*", "\u{f02a}"),
+  (":", "\u{f03a}"),
+  ("<", "\u{f03c}"),
+  (">", "\u{f03e}"),
+  ("?", "\u{f03f}"),
+  ("|", "\u{f07c}"),
+]
+
+fn carried(name: Str, style: Style) -> Text {
+  var text: Text = name
+  for (posix, windows) in stand_ins {
+    text = if style == :posix { text.replace(posix, windows) } else { text.replace(windows, posix) }
+  }
+
+  text
+}
+
+// The model judges a name as Windows would have it.
+fn is_portable(given: Str, style: Style) -> Bool {
+  name: Text = if style == :posix { carried(given, style) } else { given }
   not is_odd(name, :windows)
     and name.chars.all(char => char >= ' ' and not `\<>:"|?*`.contains("{char}"))
     and name.trim_end_chars(" ").trim_end_chars(".") == name
@@ -383,18 +406,24 @@ fn check_translate(pairs: [(Text, Text)], map: PathMap, path: Str, style: Style)
   }
 
   steps = parts_of(rest, style).filter(part => part is not "" | ".")
-  if steps.first_where(step => step != ".." and not is_portable(step)) is some(name) {
+  if steps.first_where(step => step != ".." and not is_portable(step, style)) is some(name) {
     expect translate(map, path, style) fails :unportable_name(refused) and refused == name
     return
   }
 
-  answer = clean(start + steps.join(separator_of(other)), other)
+  answer = clean(start + carried(steps.join(separator_of(other)), style), other)
   for pair in pairs {
     folder = folder_of(pair, other)
     if folder.size > start.size and as_folder(answer, other).starts_with(folder) {
       expect translate(map, path, style) fails :hidden
       return
     }
+  }
+
+  // What's left is only refused if it wouldn't come back.
+  if steps.first_where(step => carried(carried(step, style), other) != step) is some(name) {
+    expect translate(map, path, style) fails :unportable_name(refused) and refused == name
+    return
   }
 
   expect translate(map, path, style) == answer
@@ -437,6 +466,22 @@ test "translation agrees with the model on every short path, and on unusual name
     for first in names {
       for name in names { check_translate(pairs, map, "{start}{first}/{name}", style) }
     }
+  }
+}
+
+test "translation agrees with the model on short paths of reserved characters and stand-ins" {
+  set_time_limit(120s)
+  style = each(Style.all)
+  pairs: List<(Text, Text)> = [
+    (`C:\`, "/"),
+    ("C:/\u{f03a}", "/\u{f03f}"),
+    (`C:\?`, "/:"),
+    ("C:/nul:", "/\u{f03a}/?"),
+  ]
+
+  map = path_map(pairs)
+  for rest in texts_of(["/", ":", "?", "\u{f03a}", "\u{f03f}", "\u{f02f}", ".", " ", "nul"], 4) {
+    for root in ["", "/", "c:/"] { check_translate(pairs, map, root + rest, style) }
   }
 }
 

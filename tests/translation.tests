@@ -108,8 +108,8 @@ test "a malformed path is refused" {
 test "the first name that isn't portable is reported" {
   map = build_map()
   expect translate(map, `a/..\..\x`, :posix) fails :unportable_name(`..\..\x`)
-  expect translate(map, "C:/a", :posix) fails :unportable_name("C:")
   expect translate(map, "/work/Aux.c/b*", :posix) fails :unportable_name("Aux.c")
+  expect translate(map, `C:\proj\Aux.c\b*`, :windows) fails :unportable_name("Aux.c")
   expect translate(map, "/work/notes.", :posix) fails :unportable_name("notes.")
   expect translate(map, `C:\proj\a.txt:s`, :windows) fails :unportable_name("a.txt:s")
   expect translate(map, `.\C:\a`, :windows) fails :unportable_name("C:")
@@ -127,15 +127,18 @@ test "the names that only resemble those are portable" {
   expect translate(path_map([]), name, each(Style.all)) == name
 }
 
-test "a portable name may have any byte but a control character or one that Windows reserves" {
+test "each ASCII character in a name is kept, swapped or refused" {
   map = path_map([])
   for byte in 0..128 {
     char = Char(u8(byte))
     name = "my{char}file.c"
     for style in Style.all {
       if char == '/' or (char == '\\' and style == :windows) { continue }
-      if byte < 32 or `\<>:"|?*`.has(u8(byte)) {
+      is_reserved = `<>:"|?*`.has(u8(byte))
+      if byte < 32 or char == '\\' or (is_reserved and style == :windows) {
         expect translate(map, name, style) fails :unportable_name(refused) and refused == name
+      } else if is_reserved {
+        expect translate(map, name, style) == "my{Char(u32(0xf000 + byte))}file.c"
       } else {
         expect translate(map, name, style) == name
       }
