@@ -5,11 +5,16 @@ import ./roots { Style }
 const offset = 0xf000
 
 // Whether this is the code of one of the seven characters that have a stand-in.
-pub fn is_reserved(code: Int) -> Bool { code is '"' | '*' | ':' | '<' | '>' | '?' | '|' }
+fn is_reserved(code: Int) -> Bool { code is '"' | '*' | ':' | '<' | '>' | '?' | '|' }
 
 fn is_stand_in(code: Int) -> Bool { is_reserved(code - offset) }
 
-pub fn has_stand_in(name: Str) -> Bool { name.chars.any(char => is_stand_in(Int(char))) }
+pub fn has_reserved(name: Str) -> Bool { name.bytes.any(byte => is_reserved(byte)) }
+
+pub fn has_stand_in(name: Str) -> Bool {
+  // In UTF-8 every stand-in begins with this byte, so most names needn't be decoded.
+  name.has(0xef) and name.chars.any(char => is_stand_in(Int(char)))
+}
 
 pub fn swapped_steps(steps: [Text], style: Style) -> List<Text> {
   steps.map(step => swapped(step, style))
@@ -17,6 +22,9 @@ pub fn swapped_steps(steps: [Text], style: Style) -> List<Text> {
 
 // Returns a name that's written in `style` as the other style writes it.
 fn swapped(name: Str, style: Style) -> Text {
+  has_swap = if style == :posix { has_reserved(name) } else { has_stand_in(name) }
+  if not has_swap { return name }
+
   var text = ""
   for char in name.chars { text.push_char(swapped_char(char, style)) }
 

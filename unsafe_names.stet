@@ -4,7 +4,7 @@ part proofs/unsafe_names
 
 import ./meaning { is_device, is_ignored, is_ordinary, is_portable, names_a_device }
 import ./roots { Style }
-import ./stand_ins { is_reserved }
+import ./stand_ins { has_reserved }
 
 pub fn is_unsafe_name(name: Str, style: Style) -> Bool {
   claim result == not is_ordinary(name, style)
@@ -26,7 +26,7 @@ pub fn is_portable_name(name: Str, style: Style) -> Bool {
   claim result == is_portable(name)
 
   name.bytes.all(byte => byte >= ' ' and byte != '\\')
-    and (style == :posix or not name.bytes.any(byte => is_reserved(byte)))
+    and (style == :posix or not has_reserved(name))
     and not name.ends_with(".")
     and not name.ends_with(" ")
     and not is_device_name(name)

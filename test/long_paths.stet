@@ -41,6 +41,18 @@ fn check_long_translations() {
   check(translate(map, `D:\` + name, :windows) == "/" + name, "translating a long name")
 }
 
+fn check_long_swaps() {
+  map = path_map([(`C:\`, "/")])
+  for (posix, windows) in [
+    ("/" + "é:?".repeat(depth), `C:\` + "é\u{f03a}\u{f03f}".repeat(depth)),
+    ("/" + "a:/".repeat(depth) + "b", `C:\` + "a\u{f03a}\\".repeat(depth) + "b"),
+    ("*/".repeat(depth) + "b", "\u{f02a}\\".repeat(depth) + "b"),
+  ] {
+    check(translate(map, posix, :posix) == windows, "many reserved characters")
+    check(translate(map, windows, :windows) == posix, "many stand-ins")
+  }
+}
+
 fn check_many_pairs() {
   pairs = List.filled_by(500_000, n => ("C:/jobs/{n}", "/work/{n}/out"))
   map = path_map(pairs)
@@ -53,6 +65,7 @@ fn check_many_pairs() {
 fn main() {
   check_long_names()
   check_long_translations()
+  check_long_swaps()
   check_many_pairs()
 
   down = "a//./".repeat(depth)
