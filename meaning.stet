@@ -134,6 +134,28 @@ pub spec fn is_ordinary(name: [u8], style: Style) -> Bool {
   }
 }
 
+// Whether this is the code of one of the seven characters that have a stand-in.
+pub spec fn is_reserved(code: Int) -> Bool { 0 <= code < 128 and `"*:<>?|`.bytes.has(u8(code)) }
+
+// What a character of a name that's written in `style` becomes in the other style.
+pub spec fn carried_code(code: Int, style: Style) -> Int {
+  if style == :posix and is_reserved(code) { return 0xf000 + code }
+  if style == :windows and is_reserved(code - 0xf000) { return code - 0xf000 }
+  code
+}
+
+// The same for a whole name.
+pub spec fn carried(name: [u8], style: Style) -> [u8] {
+  decreases name.size
+
+  if name.size == 0 or not utf8_whole(name, 0) { return name }
+  utf8_of(carried_code(utf8_point(name, 0), style)) + carried(name[utf8_width(name[0])..], style)
+}
+
+pub spec fn holds_stand_in(name: [u8]) -> Bool {
+  any code in utf8_chars(name) { is_reserved(code - 0xf000) }
+}
+
 // Whether a translation may carry this name over.
 pub spec fn is_portable(name: [u8]) -> Bool {
   (every byte in name { byte >= 32 and not `\<>:"|?*`.bytes.has(byte) })
