@@ -1,7 +1,7 @@
 // A path that has been taken apart and simplified.
 part proofs/clean_path
 
-import ./meaning { Reading, is_ordinary, reading, with_backslashes }
+import ./meaning { Reading, carried_steps, is_ordinary, reading, with_backslashes }
 import ./roots { Root, Style, current_folder, has_own_separators, split_root }
 import ./stand_ins { swapped_steps }
 import ./steps as walks { are_simplified, follow, is_name, simplify, walked }
@@ -151,12 +151,18 @@ pub fn CleanPath.route_to(self, target: CleanPath) -> CleanPath fails NoRoute {
 // `depth` names.
 pub fn CleanPath.moved(self, depth: Size, folder: CleanPath, style: Style) -> CleanPath {
   proved require @root.is_anchored, folder.root.is_anchored, depth <= @steps.size
+  claim result.root == folder.root
+  claim result.steps == folder.steps + carried_steps(@steps[depth..], style)
 
+  proof stand_ins.swap_keeps_kinds_of_step(@steps[depth..], style)
   CleanPath { root: folder.root, steps: folder.steps + swapped_steps(@steps[depth..], style) }
 }
 
 // Carries all of this path's steps from `style` to the other.
 pub fn CleanPath.swapped(self, style: Style) -> CleanPath {
+  claim result.root == @root and result.steps == carried_steps(@steps, style)
+
+  proof stand_ins.swap_keeps_kinds_of_step(@steps, style)
   CleanPath { root: @root, steps: swapped_steps(@steps, style) }
 }
 

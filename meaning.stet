@@ -152,20 +152,31 @@ pub spec fn carried(name: [u8], style: Style) -> [u8] {
   utf8_of(carried_code(utf8_point(name, 0), style)) + carried(name[utf8_width(name[0])..], style)
 }
 
+pub spec fn carried_steps(steps: [[u8]], style: Style) -> [[u8]] {
+  steps.map(step => carried(step, style))
+}
+
 pub spec fn holds_stand_in(name: [u8]) -> Bool {
   any code in utf8_chars(name) { is_reserved(code - 0xf000) }
 }
 
-// Whether a translation may carry this name over.
-pub spec fn is_portable(name: [u8]) -> Bool {
-  (every byte in name { byte >= 32 and not `\<>:"|?*`.bytes.has(byte) })
+// Whether a translation may carry this name over from `style`.
+pub spec fn is_portable(name: [u8], style: Style) -> Bool {
+  (every byte in name {
+    byte >= 32 and byte != '\\' and (style == :posix or not is_reserved(byte))
+  })
     and name.last() != '.'
     and name.last() != ' '
     and not names_a_device(name)
 }
 
-pub spec fn first_unportable(steps: [[u8]]) -> Int? {
-  steps.find_where(step => step != ".." and not is_portable(step))
+pub spec fn first_unportable(steps: [[u8]], style: Style) -> Int? {
+  steps.find_where(step => step != ".." and not is_portable(step, style))
+}
+
+// The first name that wouldn't come back as it was, though it may be portable.
+pub spec fn first_irreversible(steps: [[u8]], style: Style) -> Int? {
+  steps.find_where(step => style == :posix and holds_stand_in(step))
 }
 
 // A device's name may be in either case, and be followed by spaces and then by any extension.

@@ -3,15 +3,16 @@ part proofs/proved
 
 import ./clean_path { CleanPath, reads_back, with_own_separators }
 import ./meaning {
-  Place, Reading, Shell, are_good_pairs, clean_text, combined, first_unportable, folder_of,
-  followed, is_covered_below, is_network_path, is_ordinary, opposite, pair_problem, reading,
-  server_and_share, with_backslashes,
+  Place, Reading, Shell, are_good_pairs, carried_steps, clean_text, combined, first_irreversible,
+  first_unportable, folder_of, followed, is_covered_below, is_network_path, is_ordinary, opposite,
+  pair_problem, reading, server_and_share, with_backslashes,
 }
 import ./pathclean {
   BadRoot, Escape, NoRoute, NoTranslation, PathMap, Style, clean, confine, join, path_map, relative,
   translate,
 }
 import ./roots { current_folder }
+import ./stand_ins
 import ./steps as walks {
   are_simplified, climb_stays_visible, climbs, is_name, walk_stays_simplified, walked,
 }
@@ -308,12 +309,21 @@ pub proof fn what_translate_returns_without_a_pair(map: PathMap, path: Str, styl
 
   claim if reading(path, style) returns given and given.is_relative() {
     steps = walked([], given.parts, false)
-    if first_unportable(steps) is some(at) {
+    if first_unportable(steps, style) is some(at) {
+      translate(map, path, style) fails NoTranslation.unportable_name(name) and name == steps[at]
+    } else if first_irreversible(steps, style) is some(at) {
       translate(map, path, style) fails NoTranslation.unportable_name(name) and name == steps[at]
     } else {
-      translate(map, path, style) == clean_text(given, opposite(style))
+      translate(map, path, style)
+        == clean_text(Reading { ..given, parts: carried_steps(steps, style) }, opposite(style))
     }
   }
+
+  if CleanPath.parse(path, style) returns parsed and parsed.root == current_folder {
+    if parsed.swapped(style) returns answer { walks.walk_down([], answer.steps, false) }
+  }
+
+  prove "{Char(opposite(style).separator)}".bytes == [opposite(style).separator]
 }
 
 pub proof fn uncovered_path_is_refused(pairs: [(Text, Text)], path: Str, style: Style) {
@@ -349,12 +359,14 @@ pub proof fn what_translate_returns_by_a_pair(
   require not is_covered_below(pairs, given, from.names.size, style)
 
   spec names = given.names[from.names.size..]
-  spec answer = Place { volume: to.volume, names: to.names + names }
+  spec answer = Place { volume: to.volume, names: to.names + carried_steps(names, style) }
 
-  claim if first_unportable(names) is some(at) {
+  claim if first_unportable(names, style) is some(at) {
     translate(map, path, style) fails NoTranslation.unportable_name(name) and name == names[at]
   } else if is_covered_below(pairs, answer, to.names.size, other) {
     translate(map, path, style) fails NoTranslation.hidden
+  } else if first_irreversible(names, style) is some(at) {
+    translate(map, path, style) fails NoTranslation.unportable_name(name) and name == names[at]
   } else {
     translate(map, path, style) == clean_text(
       Reading { volume: answer.volume, is_absolute: true, parts: answer.names },
@@ -410,9 +422,14 @@ pub proof fn translation_keeps_a_path_confined(
 
   answer_reads_back(map, path, style)
   steps = CleanPath.parse(path, style).steps
-  prove every step in steps {
-    not is_name(step) or (is_ordinary(step, :posix) and is_ordinary(step, :windows))
-  } by {
-    portable_name_is_ordinary(step)
+  answer = CleanPath.parse(translate(map, path, style), other).steps
+  stand_ins.swap_keeps_kinds_of_step(steps, style)
+  prove every at, step in steps { is_name(answer[at]) == is_name(step) }
+  prove every step in steps { not is_name(step) or is_ordinary(step, style) } by {
+    portable_name_is_ordinary(step, style)
+  }
+
+  prove every step in answer { not is_name(step) or is_ordinary(step, other) } by {
+    portable_name_is_ordinary(step, other)
   }
 }

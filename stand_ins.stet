@@ -1,8 +1,9 @@
 // Swaps the characters that a Windows name can't have with the stand-ins that it has instead.
 part proofs/stand_ins
 
-import ./meaning { carried, carried_code, holds_stand_in }
+import ./meaning { carried, carried_code, carried_steps, holds_stand_in }
 import ./roots { Style }
+import ./steps { is_name }
 
 // A stand-in's code is this plus its character's.
 const offset = 0xf000
@@ -29,8 +30,7 @@ pub fn has_stand_in(name: Str) -> Bool {
 }
 
 pub fn swapped_steps(steps: [Text], style: Style) -> List<Text> {
-  claim result.size == steps.size
-  claim every at, step in steps { result[at] == carried(step, style) }
+  claim result == carried_steps(steps, style)
 
   steps.map(step => swapped(step, style))
 }

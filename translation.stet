@@ -3,7 +3,10 @@ part proofs/translation
 
 import ./clean_path { CleanPath }
 import ./folders { Folders }
-import ./meaning { Place, are_good_pairs, first_unportable, folder_of, pair_problem }
+import ./meaning {
+  Place, are_good_pairs, carried, carried_steps, first_irreversible, first_unportable, folder_of,
+  pair_problem,
+}
 import ./roots { BadRoot, Style, current_folder }
 import ./stand_ins { has_stand_in }
 import ./unsafe_names { is_portable_name }
@@ -112,8 +115,8 @@ fn PathMap.folders(self, style: Style) -> read Folders {
 }
 
 fn check_portable(steps: [Text], style: Style) fails NoTranslation {
-  claim succeeds == (first_unportable(steps) is none)
-  claim if first_unportable(steps) is some(at) {
+  claim succeeds == (first_unportable(steps, style) is none)
+  claim if first_unportable(steps, style) is some(at) {
     fails :unportable_name(name) and name == steps[at]
   }
 
@@ -125,6 +128,11 @@ fn check_portable(steps: [Text], style: Style) fails NoTranslation {
 // A stand-in that's already in a POSIX name would come back from Windows as its character, and so
 // name another file. This is checked last, so that it never takes the place of another refusal.
 fn check_reversible(steps: [Text], style: Style) fails NoTranslation {
+  claim succeeds == (first_irreversible(steps, style) is none)
+  claim if first_irreversible(steps, style) is some(at) {
+    fails :unportable_name(name) and name == steps[at]
+  }
+
   if style == :windows { return }
   for step in steps {
     if has_stand_in(step) { fail :unportable_name(step) }

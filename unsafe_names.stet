@@ -2,7 +2,7 @@
 // and those that can't be carried from one style to the other.
 part proofs/unsafe_names
 
-import ./meaning { is_device, is_ignored, is_ordinary, is_portable, names_a_device }
+import ./meaning { carried, is_device, is_ignored, is_ordinary, is_portable, names_a_device }
 import ./roots { Style }
 import ./stand_ins { has_reserved }
 
@@ -23,7 +23,7 @@ pub fn is_unsafe_name(name: Str, style: Style) -> Bool {
 
 // Whether a name that's written in `style` can be carried to the other.
 pub fn is_portable_name(name: Str, style: Style) -> Bool {
-  claim result == is_portable(name)
+  claim result == is_portable(name, style)
 
   name.bytes.all(byte => byte >= ' ' and byte != '\\')
     and (style == :posix or not has_reserved(name))

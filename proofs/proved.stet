@@ -105,8 +105,6 @@ proof fn answer_reads_back(map: PathMap, path: Str, style: Style) {
   reads_back(answer, opposite(style))
 }
 
-proof fn portable_name_is_ordinary(name: [u8]) {
-  claim if is_name(name) and meaning.is_portable(name) {
-    is_ordinary(name, :posix) and is_ordinary(name, :windows)
-  }
+proof fn portable_name_is_ordinary(name: [u8], style: Style) {
+  claim if is_name(name) and meaning.is_portable(name, style) { is_ordinary(name, style) }
 }

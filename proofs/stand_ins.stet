@@ -150,3 +150,13 @@ pub proof fn swap_keeps_end(name: [u8], style: Style) {
     swap_keeps_end(name[utf8_width(name[0])..], style)
   }
 }
+
+// No name becomes a "." or a "..", and no ".." becomes a name.
+pub proof fn swap_keeps_kinds_of_step(steps: [Text], style: Style) {
+  claim every step in steps {
+    is_name(carried(step, style)) == is_name(step)
+      and (carried(step, style) == "..") == (step == "..")
+  } by {
+    swap_keeps_start(step, style)
+  }
+}

@@ -8,9 +8,45 @@ pub proof fn translation_is_undone(map: PathMap, path: CleanPath, style: Style) 
   claim answer.suits(style.other())
   claim map.translated(answer, style.other()) == path
 
-  if map.folders(style).deepest_covering(path) is some(pair) {
+  if path.root == current_folder {
+    steps_come_back(path.steps, answer.steps, style)
+    swap_adds_no_separator(path.steps, style)
+    prove answer.swapped(style.other()) == path
+  } else if map.folders(style).deepest_covering(path) is some(pair) {
+    own = map.folders(style).list[pair]
     other = map.folders(style.other()).list[pair]
-    prove answer.moved(other.steps.size, map.folders(style).list[pair], style.other()) == path
+    steps_come_back(path.steps[own.steps.size..], answer.steps[other.steps.size..], style)
+    swap_adds_no_separator(path.steps[own.steps.size..], style)
+    prove answer.moved(other.steps.size, own, style.other()) == path
+  }
+}
+
+proof fn steps_come_back(steps: [Text], answer: [Text], style: Style) {
+  require first_unportable(steps, style) is none, first_irreversible(steps, style) is none
+  require answer == carried_steps(steps, style)
+  claim first_unportable(answer, style.other()) is none
+  claim first_irreversible(answer, style.other()) is none
+  claim carried_steps(answer, style.other()) == steps
+
+  stand_ins.swap_keeps_kinds_of_step(steps, style)
+  prove every at, step in steps {
+    (answer[at] == ".." or meaning.is_portable(answer[at], style.other()))
+      and (style == :posix or not meaning.holds_stand_in(answer[at]))
+      and carried(answer[at], style.other()) == step
+  } by {
+    stand_ins.swap_is_undone(step, style)
+    if step != ".." { unsafe_names.swap_keeps_name_portable(step, style) }
+  }
+}
+
+proof fn swap_adds_no_separator(steps: [Text], style: Style) {
+  require first_unportable(steps, style) is none, every step in steps { not step.has('/') }
+  claim every step in carried_steps(steps, style) { not step.has('/') and not step.has('\\') }
+
+  prove every step in steps {
+    not carried(step, style).has('/') and not carried(step, style).has('\\')
+  } by {
+    stand_ins.swap_keeps_other_bytes(step, style)
   }
 }
 
@@ -63,26 +99,33 @@ pub proof fn absolute_path_uses_pair(
   require not meaning.is_covered_below(pairs, place_of(path), from.names.size, style)
 
   spec names = path.steps[from.names.size..]
-  spec place = Place { volume: to.volume, names: to.names + names }
+  spec place = Place { volume: to.volume, names: to.names + carried_steps(names, style) }
   spec is_hidden = meaning.is_covered_below(pairs, place, to.names.size, style.other())
 
-  claim if first_unportable(names) is some(bad) {
+  claim if first_unportable(names, style) is some(bad) {
     map.translated(path, style) fails :unportable_name(name) and name == names[bad]
   }
 
-  claim if first_unportable(names) is none and is_hidden {
+  claim if first_unportable(names, style) is none and is_hidden {
     map.translated(path, style) fails :hidden
   }
 
-  claim if first_unportable(names) is none and not is_hidden {
-    place_of(map.translated(path, style)) == place and map.translated(path, style).root.is_anchored
+  claim if first_unportable(names, style) is none and not is_hidden {
+    if first_irreversible(names, style) is some(bad) {
+      map.translated(path, style) fails :unportable_name(name) and name == names[bad]
+    } else {
+      place_of(map.translated(path, style)) == place
+        and map.translated(path, style).root.is_anchored
+    }
   }
 
   lookup_matches_pairs(map, pairs, path, style)
   prove map.folders(style).deepest_covering(path) == at
   folder = map.folders(style.other()).list[at]
-  if first_unportable(names) is none and path.moved(from.names.size, folder, style) returns answer {
+  if first_unportable(names, style) is none
+      and path.moved(from.names.size, folder, style) returns answer {
     prove place_of(answer) == place
+    swap_adds_no_separator(path.steps[from.names.size..], style)
     lookup_matches_pairs(map, pairs, answer, style.other())
     prove (map.folders(style.other()).deepest_covering(answer) == at) == not is_hidden
   }

@@ -12,3 +12,32 @@ proof fn case_is_ignored(word: [u8], upper: [u8]) {
   require upper.size == word.size, every i in 0..word.size { upper[i] == word[i].upper_ascii() }
   claim word.lower_ascii() == upper.lower_ascii()
 }
+
+// A name that can be carried over can be carried back.
+pub proof fn swap_keeps_name_portable(name: [u8], style: Style) {
+  require is_utf8(name), is_portable(name, style)
+  claim is_portable(carried(name, style), style.other())
+
+  answer = carried(name, style)
+  stand_ins.swap_keeps_other_bytes(name, style)
+  stand_ins.swap_keeps_end(name, style)
+  stand_ins.swap_keeps_start(name, style)
+  if answer != name {
+    device_comes_before_swap(answer, name, stand_ins.first_swap(name, style))
+  }
+}
+
+// A device's name can only have a swapped character in its extension, which makes no difference.
+proof fn device_comes_before_swap(name: [u8], other: [u8], at: Int) {
+  require 0 <= at < name.size, at < other.size, name[..at] == other[..at]
+  require stand_ins.may_begin_swap(name[at])
+  claim if names_a_device(name) { names_a_device(other) }
+
+  prove every size in 0..=name.size {
+    if is_device(name[..size].lower_ascii()) and is_ignored(name[size..]) {
+      size <= at and is_device(other[..size].lower_ascii()) and is_ignored(other[size..])
+    }
+  } by {
+    prove if is_device(name[..size].lower_ascii()) { size <= at and name[..size] == other[..size] }
+  }
+}
