@@ -380,6 +380,65 @@ pub proof fn what_translate_returns_by_a_pair(
   prove "{Char(other.separator)}".bytes == [other.separator]
 }
 
+// Whether some names have crossed from `style` unharmed. This doesn't depend on how the swap is
+// defined, or on which names are refused.
+spec fn are_only_swapped(names: [[u8]], answer: [[u8]], style: Style) -> Bool {
+  answer.size == names.size and every at, name in names { is_only_swapped(name, answer[at], style) }
+}
+
+spec fn is_only_swapped(name: [u8], answer: [u8], style: Style) -> Bool {
+  seven = `"*:<>?|`.bytes
+  (posix, windows) = if style == :posix { (name, answer) } else { (answer, name) }
+  posix_codes = utf8_chars(posix)
+  windows_codes = utf8_chars(windows)
+
+  (every byte in seven { not windows.has(byte) })
+    and posix_codes.size == windows_codes.size
+    and every at, code in posix_codes {
+      windows_codes[at] == code
+        or (windows_codes[at] == 0xf000 + code and any byte in seven { Int(byte) == code })
+    }
+}
+
+pub proof fn relative_path_is_only_swapped(map: PathMap, path: Str, style: Style) {
+  require translate(map, path, style) succeeds, reading(path, style).is_relative()
+
+  spec given = reading(path, style)
+  spec answer = reading(translate(map, path, style), opposite(style))
+  claim are_only_swapped(walked([], given.parts, false), walked([], answer.parts, false), style)
+
+  answer_reads_back(map, path, style)
+  portable_steps_are_only_swapped(CleanPath.parse(path, style).steps, style)
+}
+
+// The answer is one pair's folder as it is, and then the names that followed its other folder.
+pub proof fn absolute_path_is_only_swapped(pairs: [(Text, Text)], path: Str, style: Style) {
+  require path_map(pairs) succeeds, translate(path_map(pairs), path, style) succeeds
+  require not reading(path, style).is_relative()
+
+  spec map = path_map(pairs)
+  spec other = opposite(style)
+  spec given = reading(path, style).place()
+  spec answer = reading(translate(map, path, style), other).place()
+
+  claim any pair in pairs {
+    from = folder_of(pair, style)
+    to = folder_of(pair, other)
+    from.covers(given)
+      and to.covers(answer)
+      and are_only_swapped(given.names[from.names.size..], answer.names[to.names.size..], style)
+  }
+
+  answer_reads_back(map, path, style)
+  parsed = CleanPath.parse(path, style)
+  translation.answer_comes_from_a_pair(map, pairs, parsed, style)
+  prove given == translation.place_of(parsed)
+  prove answer == translation.place_of(map.translated(parsed, style))
+  if pairs.find_where(pair => translation.is_carried_by(pair, given, answer, style)) is some(at) {
+    portable_steps_are_only_swapped(parsed.steps[folder_of(pairs[at], style).names.size..], style)
+  }
+}
+
 pub proof fn translating_back_gives_the_original(map: PathMap, path: Str, style: Style) {
   claim if translate(map, path, style) returns answer {
     translate(map, answer, opposite(style)) == clean(path, style)

@@ -108,3 +108,13 @@ proof fn answer_reads_back(map: PathMap, path: Str, style: Style) {
 proof fn portable_name_is_ordinary(name: [u8], style: Style) {
   claim if is_name(name) and meaning.is_portable(name, style) { is_ordinary(name, style) }
 }
+
+proof fn portable_steps_are_only_swapped(steps: [Text], style: Style) {
+  require first_unportable(steps, style) is none
+  claim are_only_swapped(steps, carried_steps(steps, style), style)
+
+  prove every step in steps { is_only_swapped(step, meaning.carried(step, style), style) } by {
+    stand_ins.swap_is_one_for_one(step, style)
+    stand_ins.swap_keeps_other_bytes(step, style)
+  }
+}

@@ -130,3 +130,28 @@ pub proof fn absolute_path_uses_pair(
     prove (map.folders(style.other()).deepest_covering(answer) == at) == not is_hidden
   }
 }
+
+pub proof fn answer_comes_from_a_pair(
+  map: PathMap,
+  pairs: [(Text, Text)],
+  path: CleanPath,
+  style: Style,
+) {
+  require map.is_made_of(pairs), path.root != current_folder, map.translated(path, style) succeeds
+
+  spec answer = place_of(map.translated(path, style))
+  claim any pair in pairs { is_carried_by(pair, place_of(path), answer, style) }
+
+  if map.folders(style).deepest_covering(path) is some(at) {
+    prove is_carried_by(pairs[at], place_of(path), answer, style)
+  }
+}
+
+pub spec fn is_carried_by(pair: (Text, Text), given: Place, answer: Place, style: Style) -> Bool {
+  from = folder_of(pair, style)
+  to = folder_of(pair, style.other())
+  if not from.covers(given) { return false }
+  names = given.names[from.names.size..]
+  first_unportable(names, style) is none
+    and answer == Place { volume: to.volume, names: to.names + carried_steps(names, style) }
+}
