@@ -77,14 +77,46 @@ test "paths cross between a Windows machine and a container" {
 
 The map's folders are cleaned, and their names are trusted. The list may be empty, and its order
 never changes a translation. A path is cleaned first too.
-- A relative path that names no drive needs no pair, and keeps its names and its `..` steps.
+- A relative path that names no drive needs no pair. Its names and `..` steps are carried over.
 - An absolute path uses the pair whose folder covers it: the folder is that path or lies above it,
   by whole names. If several do, the deepest wins. The answer is that pair's other folder, followed
-  by the remaining names.
+  by the remaining names, which are carried over.
 
 Drives and shares match in either case, but **names match only if their case does,** as in a route.
 So above, no pair covers `C:\Proj\a.c`, and `C:\proj\Cache` isn't hidden. Two POSIX paths that
 differ only in case can become one file on Windows.
+
+### Colons and wildcards
+Windows can't have seven characters in a name, so a folder that's shared with it stores a stand-in
+for each, at U+F000 plus the character's code.
+
+| Character | `"` | `*` | `:` | `<` | `>` | `?` | `\|` |
+|-|-|-|-|-|-|-|-|
+| Stand-in | U+F022 | U+F02A | U+F03A | U+F03C | U+F03E | U+F03F | U+F07C |
+
+In a name that's carried over, each character becomes its stand-in from POSIX, and each stand-in
+becomes its character from Windows. Nothing is swapped in a pair's own folders, or by any other
+call. Whether an answer is hidden is judged after the swap.
+
+```stet
+import you/pathclean { NoTranslation, path_map, translate }
+
+test "a colon crosses as its stand-in" {
+  map = path_map([(`C:\proj`, "/work")])
+
+  expect translate(map, "/work/test-12:30.log", :posix) == "C:\\proj\\test-12\u{f03a}30.log"
+  expect translate(map, "..\\why\u{f03f}", :windows) == "../why?"
+
+  expect translate(map, `C:\proj\a.txt:s`, :windows) fails NoTranslation.unportable_name("a.txt:s")
+
+  // This would come back as /work/a:b, which is another file.
+  expect translate(map, "/work/a\u{f03a}b", :posix)
+    fails NoTranslation.unportable_name("a\u{f03a}b")
+}
+```
+
+**A POSIX name that already has a stand-in is refused,** so don't swap the characters yourself
+before you translate a path.
 
 ## Failures
 | Failure | From | When |
@@ -98,8 +130,9 @@ differ only in case can become one file on Windows.
 | `Escape.unsafe_name(name)` | `confine` | A name has a NUL byte. Or, in the Windows style, it's a device such as `nul.txt`, has `:` or `?`, or is only dots and spaces |
 | `NoTranslation.needs_current_folder` | `translate` | The path depends on Windows' current drive or a drive's current folder, as `\a` and `C:a` do |
 | `NoTranslation.no_pair` | `translate` | The path is absolute, and no pair covers it |
-| `NoTranslation.unportable_name(name)` | `translate` | A name that would be carried over has a character below the space or one of `\ < > : " \| ? *`, ends in a dot or a space, or is a Windows device. The first is reported. A `..` step isn't a name |
+| `NoTranslation.unportable_name(name)` | `translate` | A name that would be carried over has a backslash or a character below the space, ends in a dot or a space, or is a Windows device. Or, from Windows, it has one of `" * : < > ? \|`. The first is reported, as it was written. A `..` step isn't a name |
 | `NoTranslation.hidden` | `translate` | In the answer's style, a deeper pair's folder covers the answer, so it may name another place |
+| `NoTranslation.unportable_name(name)` | `translate` | None of those applies, but a POSIX name that would be carried over already has a stand-in. The first is reported |
 
 `path_map` fails with a `BadPair`, which has the first bad pair's `position`, counting from 1, and
 the first `reason` of these that applies.
@@ -134,6 +167,8 @@ meaning.stet, which defines roots, names, pairs and a shell without calling the 
   the first reason that applies.
 - `translate` gives the first refusal in the table that applies, and otherwise exactly the text that
   "Translating" describes. That depends on which pairs the map has, and not on their order.
+- A name that's carried into a Windows path has none of the seven characters. Translation changes
+  nothing in a name but those characters and their stand-ins, one for one.
 - Translating an answer back with the same map succeeds, and gives exactly the cleaned original.
 - A translated path is clean, and is absolute exactly when the original was.
 - When a relative path is translated, `confine` allows the answer exactly when it allows the
@@ -151,7 +186,8 @@ No rule is left to a check at run time, and no test runs on Windows itself.
   every ASCII character in a name. tests/model.tests compares the calls with a separately written
   shell, on every short path, on names with spaces and in other scripts, and on generated paths.
   It compares translation with a search through the list of pairs, and tests/translation.tests has
-  examples of each rule.
+  examples of each rule, as tests/stand_ins.tests does of the swap. stand_ins.tests tries the swap
+  on every Unicode character.
 - The failures' messages.
 - That paths of millions of steps or bytes finish, as does a map of 500,000 pairs
   (test/long_paths.stet). No limit on time or memory is proved.

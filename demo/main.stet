@@ -37,5 +37,5 @@ fn main() {
   Console.print("From Windows to the container:")
   hand_over(map, [`c:\proj\src\a.c`, `..\lib\a.h`, `C:\proj\cache\a.o`], :windows)
   Console.print("From the container to Windows:")
-  hand_over(map, ["/work/cache/a.o", "/workshop/a.c", "/work/aux.c"], :posix)
+  hand_over(map, ["/work/cache/a.o", "/work/12:30.log", "/workshop/a.c", "/work/aux.c"], :posix)
 }
