@@ -154,6 +154,7 @@ pub fn CleanPath.moved(self, depth: Size, folder: CleanPath, style: Style) -> Cl
   claim result.root == folder.root
   claim result.steps == folder.steps + carried_steps(@steps[depth..], style)
 
+  // No name becomes a "." or a "..", so the path stays clean.
   proof stand_ins.swap_keeps_kinds_of_step(@steps[depth..], style)
   CleanPath { root: folder.root, steps: folder.steps + swapped_steps(@steps[depth..], style) }
 }
@@ -162,6 +163,7 @@ pub fn CleanPath.moved(self, depth: Size, folder: CleanPath, style: Style) -> Cl
 pub fn CleanPath.swapped(self, style: Style) -> CleanPath {
   claim result.root == @root and result.steps == carried_steps(@steps, style)
 
+  // No name becomes a "." or a "..", so the path stays clean.
   proof stand_ins.swap_keeps_kinds_of_step(@steps, style)
   CleanPath { root: @root, steps: swapped_steps(@steps, style) }
 }

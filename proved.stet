@@ -322,8 +322,6 @@ pub proof fn what_translate_returns_without_a_pair(map: PathMap, path: Str, styl
   if CleanPath.parse(path, style) returns parsed and parsed.root == current_folder {
     if parsed.swapped(style) returns answer { walks.walk_down([], answer.steps, false) }
   }
-
-  prove "{Char(opposite(style).separator)}".bytes == [opposite(style).separator]
 }
 
 pub proof fn uncovered_path_is_refused(pairs: [(Text, Text)], path: Str, style: Style) {
@@ -488,7 +486,5 @@ pub proof fn translation_keeps_a_path_confined(
     portable_name_is_ordinary(step, style)
   }
 
-  prove every step in answer { not is_name(step) or is_ordinary(step, other) } by {
-    portable_name_is_ordinary(step, other)
-  }
+  prove every step in answer { not is_name(step) or is_ordinary(step, other) }
 }

@@ -22,7 +22,6 @@ pub fn has_reserved(name: Str) -> Bool {
 pub fn has_stand_in(name: Str) -> Bool {
   claim result == holds_stand_in(name)
 
-  proof codes_match_bytes(name)
   proof stand_ins_share_a_byte(name)
 
   // In UTF-8 every stand-in begins with this byte, so most names needn't be decoded.

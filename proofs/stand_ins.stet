@@ -1,18 +1,5 @@
 part of stand_ins
 
-proof fn first_char(name: [u8]) {
-  require is_utf8(name), name.size > 0
-  claim utf8_whole(name, 0) and utf8_width(name[0]) <= name.size
-
-  spec code = utf8_point(name, 0)
-  spec size = utf8_width(name[0])
-  claim is_utf8(name[size..])
-  claim 0 <= code < 0x11_0000 and (code < 0xd800 or code > 0xdfff)
-  claim utf8_of(code) == name[..size]
-
-  utf8_rest(name)
-}
-
 // An ASCII character is one byte, which is in no other character.
 pub proof fn codes_match_bytes(name: [u8]) {
   require is_utf8(name)
@@ -20,10 +7,7 @@ pub proof fn codes_match_bytes(name: [u8]) {
   claim every code in utf8_chars(name) { code >= 128 or (code >= 0 and name.has(u8(code))) }
   decreases name.size
 
-  if name.size > 0 {
-    first_char(name)
-    codes_match_bytes(name[utf8_width(name[0])..])
-  }
+  if name.size > 0 { codes_match_bytes(name[utf8_width(name[0])..]) }
 }
 
 proof fn stand_ins_share_a_byte(name: [u8]) {
@@ -31,10 +15,7 @@ proof fn stand_ins_share_a_byte(name: [u8]) {
   claim if holds_stand_in(name) { name.has(0xef) }
   decreases name.size
 
-  if name.size > 0 {
-    first_char(name)
-    stand_ins_share_a_byte(name[utf8_width(name[0])..])
-  }
+  if name.size > 0 { stand_ins_share_a_byte(name[utf8_width(name[0])..]) }
 }
 
 proof fn nothing_to_swap(name: [u8], style: Style) {
@@ -45,10 +26,7 @@ proof fn nothing_to_swap(name: [u8], style: Style) {
 
   decreases name.size
 
-  if name.size > 0 {
-    first_char(name)
-    nothing_to_swap(name[utf8_width(name[0])..], style)
-  }
+  if name.size > 0 { nothing_to_swap(name[utf8_width(name[0])..], style) }
 }
 
 pub proof fn swap_is_one_for_one(name: [u8], style: Style) {
@@ -58,13 +36,11 @@ pub proof fn swap_is_one_for_one(name: [u8], style: Style) {
   decreases name.size
 
   if name.size > 0 {
-    first_char(name)
     rest = name[utf8_width(name[0])..]
     code = carried_code(utf8_point(name, 0), style)
     swap_is_one_for_one(rest, style)
     utf8_one(code)
     utf8_join(utf8_of(code), carried(rest, style))
-    utf8_chars_join(utf8_of(code), carried(rest, style))
   }
 }
 
@@ -88,7 +64,6 @@ pub proof fn swap_is_undone(name: [u8], style: Style) {
     carried_code(carried_code(code, style), style.other()) == code
   }
 
-  prove utf8_chars(carried(answer, style.other())) == utf8_chars(name)
   utf8_back(carried(answer, style.other()), name)
 }
 
@@ -98,10 +73,6 @@ pub proof fn swap_keeps_other_bytes(name: [u8], style: Style) {
   spec answer = carried(name, style)
   claim every byte in answer { byte >= 128 or meaning.is_reserved(byte) or name.has(byte) }
   claim style == :windows or every byte in answer { not meaning.is_reserved(byte) }
-
-  swap_is_one_for_one(name, style)
-  codes_match_bytes(name)
-  codes_match_bytes(answer)
 }
 
 // Whether a character that's swapped could begin with this byte.
@@ -130,10 +101,7 @@ pub proof fn swap_keeps_start(name: [u8], style: Style) {
 
   decreases name.size
 
-  if name.size > 0 {
-    first_char(name)
-    swap_keeps_start(name[utf8_width(name[0])..], style)
-  }
+  if name.size > 0 { swap_keeps_start(name[utf8_width(name[0])..], style) }
 }
 
 pub proof fn swap_keeps_end(name: [u8], style: Style) {
@@ -145,10 +113,7 @@ pub proof fn swap_keeps_end(name: [u8], style: Style) {
 
   decreases name.size
 
-  if name.size > 0 {
-    first_char(name)
-    swap_keeps_end(name[utf8_width(name[0])..], style)
-  }
+  if name.size > 0 { swap_keeps_end(name[utf8_width(name[0])..], style) }
 }
 
 // No name becomes a "." or a "..", and no ".." becomes a name.
@@ -156,7 +121,5 @@ pub proof fn swap_keeps_kinds_of_step(steps: [Text], style: Style) {
   claim every step in steps {
     is_name(carried(step, style)) == is_name(step)
       and (carried(step, style) == "..") == (step == "..")
-  } by {
-    swap_keeps_start(step, style)
   }
 }

@@ -11,13 +11,10 @@ pub proof fn translation_is_undone(map: PathMap, path: CleanPath, style: Style) 
   if path.root == current_folder {
     steps_come_back(path.steps, answer.steps, style)
     swap_adds_no_separator(path.steps, style)
-    prove answer.swapped(style.other()) == path
   } else if map.folders(style).deepest_covering(path) is some(pair) {
     own = map.folders(style).list[pair]
     other = map.folders(style.other()).list[pair]
     steps_come_back(path.steps[own.steps.size..], answer.steps[other.steps.size..], style)
-    swap_adds_no_separator(path.steps[own.steps.size..], style)
-    prove answer.moved(other.steps.size, own, style.other()) == path
   }
 }
 
@@ -141,10 +138,6 @@ pub proof fn answer_comes_from_a_pair(
 
   spec answer = place_of(map.translated(path, style))
   claim any pair in pairs { is_carried_by(pair, place_of(path), answer, style) }
-
-  if map.folders(style).deepest_covering(path) is some(at) {
-    prove is_carried_by(pairs[at], place_of(path), answer, style)
-  }
 }
 
 pub spec fn is_carried_by(pair: (Text, Text), given: Place, answer: Place, style: Style) -> Bool {

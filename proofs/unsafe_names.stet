@@ -32,12 +32,4 @@ proof fn device_comes_before_swap(name: [u8], other: [u8], at: Int) {
   require 0 <= at < name.size, at < other.size, name[..at] == other[..at]
   require stand_ins.may_begin_swap(name[at])
   claim if names_a_device(name) { names_a_device(other) }
-
-  prove every size in 0..=name.size {
-    if is_device(name[..size].lower_ascii()) and is_ignored(name[size..]) {
-      size <= at and is_device(other[..size].lower_ascii()) and is_ignored(other[size..])
-    }
-  } by {
-    prove if is_device(name[..size].lower_ascii()) { size <= at and name[..size] == other[..size] }
-  }
 }
