@@ -82,9 +82,10 @@ never changes a translation. A path is cleaned first too.
   by whole names. If several do, the deepest wins. The answer is that pair's other folder, followed
   by the remaining names, which are carried over.
 
-Drives and shares match in either case, but **names match only if their case does,** as in a route.
-So above, no pair covers `C:\Proj\a.c`, and `C:\proj\Cache` isn't hidden. Two POSIX paths that
-differ only in case can become one file on Windows.
+In drives and shares, the letters A to Z match in either case, though `é` doesn't match `É`. But
+**names match only if their case does,** as in a route. So above, no pair covers `C:\Proj\a.c`, and
+`C:\proj\Cache` isn't hidden. Two POSIX paths that differ only in case can become one file on
+Windows.
 
 ### Colons and wildcards
 Windows can't have seven characters in a name, so a folder that's shared with it stores a stand-in
@@ -144,41 +145,59 @@ the first `reason` of these that applies.
 | `PairProblem.repeated_folder` | Either cleaned folder is the same as an earlier pair's in that style |
 
 ## What's proved
-These hold for every text, in both styles. They're stated in proved.stet, in the terms of
-meaning.stet, which defines roots, names, pairs and a shell without calling the package's code.
-- Every call refuses a malformed Windows root, with the reason in the tables above.
-- Otherwise `clean` and `join` return exactly the text that those definitions give.
-- A cleaned path has the same root, and leads a shell to the same folder, wherever it starts.
+These hold for every text, in both styles, and are stated in proved.stet. Where a path "leads" is
+the folder that a model of a shell reaches by following it, wherever it starts. meaning.stet defines
+that shell, and how a path is read, without calling the package's code.
+
+**Every call**
+- It ends, and can't panic, short of running out of memory (pathclean.stet).
+- It refuses a Windows path whose root is malformed, and says which `BadRoot` it has.
+- For any other refusal, it gives the first reason under "Failures" that applies.
+
+**`clean` and `join`**
+- They refuse only a malformed root, and otherwise return exactly the text that meaning.stet
+  defines.
+- A cleaned path has the same root as the original, and leads to the same folder.
 - Cleaning a clean path changes nothing, and what `join` returns is clean.
-- A join leads a shell to the same folder as following the base and then the path does. The one
-  exception is a path like `C:b`, if the base names no drive or share and the shell is on `C:`.
+- A join leads where following the base and then the path does. The one exception is a path like
+  `C:b`, if the base names no drive or share and the shell is on `C:`.
+
+**`relative`**
 - A route is a clean relative path, and joining its base to it gives exactly the cleaned target. No
   relative path with fewer steps does that.
 - Paths on different drives or shares have no route. Paths with the same root have one, unless the
-  base begins with more `..` steps than the target.
-- What `confine` returns is what `join` does, and reads back as its root, followed only by names,
-  none of which is `..` or unsafe. It leads a shell to the root's folder or beneath it.
-- `confine` refuses every path that begins with a separator or a drive, or that climbs above the
-  root at any point. Under a well-formed root, it allows every other path that has no unsafe name.
-- The unsafe names are exactly those in the table of failures, with the devices that NOTES.md lists.
-- A `NoRoute` or an `Escape` gives the first of its reasons in that table that applies. The unsafe
-  name that's reported is the first that's left after cleaning.
-- `path_map` accepts exactly the lists that have no bad pair. Otherwise it reports the first, with
-  the first reason that applies.
-- `translate` gives the first refusal in the table that applies, and otherwise exactly the text that
-  "Translating" describes. That depends on which pairs the map has, and not on their order.
-- A name that's carried into a Windows path has none of the seven characters. Translation changes
-  nothing in a name but those characters and their stand-ins, one for one.
+  cleaned base begins with more `..` steps than the cleaned target.
+
+**`confine`**
+- Its answer is the same as `join`'s. That's the cleaned root, followed only by names, none of which
+  is `..` or unsafe. It leads to the root's folder or beneath it.
+- It refuses every path that begins with a separator or a drive, or that climbs above the root at
+  any point. Under a well-formed root, it allows every other path that has no unsafe name.
+- The unsafe names are exactly those under "Failures", with the devices that NOTES.md lists. Only
+  the names that are left after cleaning the path are judged, and the first unsafe one is reported.
+
+**`path_map` and `translate`**
+- `path_map` accepts exactly the lists that have no bad pair, and otherwise reports the first.
+- Unless a refusal applies, `translate` returns exactly the text that "Translating" describes. The
+  order of the map's pairs makes no difference.
+- A name that's carried into a Windows path has none of `" * : < > ? |`. Translation changes nothing
+  in a name but those characters and their stand-ins, one for one.
 - Translating an answer back with the same map succeeds, and gives exactly the cleaned original.
 - A translated path is clean, and is absolute exactly when the original was.
 - When a relative path is translated, `confine` allows the answer exactly when it allows the
   original, each under any well-formed root of its own style.
-- Every call ends, and none can panic, short of running out of memory (pathclean.stet).
 
-The proofs stop at meaning.stet. They can't show that a real system reads a path as it says, or
-that Windows has no other devices. Its shell knows no symbolic links, takes every name to be a
-folder that exists, and compares names exactly, though Windows ignores their case and may drop their
-trailing dots and spaces. The proofs also assume the claims of Stet's library.
+**What the proofs leave out**
+- That a real system reads a path as the model does, or that Windows has no other devices. The model
+  knows no symbolic links and no drives but A to Z, and takes every name to be a folder that exists.
+- Two spellings of one Windows name. The model compares names exactly, though Windows ignores their
+  case and may drop their trailing dots and spaces. So **don't rely on `hidden` to keep a path out
+  of another pair's folder.**
+- The names in a root that you give `confine`, or in a pair's own folders. They reach the answer
+  unchecked, even if they're unsafe or unportable.
+- That a translated relative path names the same file. It uses no pair, so `cache/a` becomes
+  `cache\a` even if the map puts that folder on another drive.
+- The claims of Stet's library, which they assume.
 
 ## What's only tested
 No rule is left to a check at run time, and no test runs on Windows itself.
