@@ -1,11 +1,16 @@
 #!/bin/sh
 # Adds the package to new projects, and proves, releases and runs each. A caller proves some of the
 # package's claims again, so one that's proved in this project can still stop its release.
+#
+# Each argument is one caller, as in `test/callers.sh "clean join" translate`.
 set -eu
 
 package=$PWD
 scratch=$(mktemp -d)
 trap 'rm -rf "$scratch"' EXIT
+
+# A new user has nothing in their cache, and ours would hide a proof that takes a long search.
+export STET_CACHE="$scratch/cache"
 
 # The code in a main that uses a call. To translate, it has to make a map too.
 code_for() {
@@ -14,6 +19,7 @@ code_for() {
     join) echo 'Console.print(pathclean.join("/a/b", "../c", :posix))' ;;
     relative) echo 'Console.print(pathclean.relative("/a/b", "/a/c", :posix))' ;;
     confine) echo 'Console.print(pathclean.confine("/srv", "a/../b", :posix))' ;;
+    path_map) echo '_ = pathclean.path_map([("C:", "/")]) catch bad { Console.print("{bad}") }' ;;
     translate) printf '%s\n' \
       'map = pathclean.path_map([(`C:\proj`, "/work")])' \
       'Console.print(pathclean.translate(map, "/work/a.c", :posix))' ;;
@@ -27,6 +33,7 @@ output_of() {
     join) echo '/a/c' ;;
     relative) echo '../c' ;;
     confine) echo '/srv/b' ;;
+    path_map) echo "pair 1: a folder isn't absolute" ;;
     translate) printf '%s\n' 'C:\proj\a.c' ;;
   esac
 }
@@ -51,7 +58,12 @@ check_caller() {
   stet release
   out/main > "$scratch/printed"
   for call; do output_of "$call"; done | diff - "$scratch/printed"
+
+  if [ -e proofs ]; then
+    echo "The caller was left to keep the package's proofs:" proofs/*/*
+    exit 1
+  fi
 }
 
-check_caller translate
-check_caller clean join relative confine translate
+if [ $# -eq 0 ]; then set -- translate "clean join relative confine path_map translate"; fi
+for calls; do check_caller $calls; done
