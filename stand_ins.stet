@@ -38,7 +38,6 @@ pub fn swapped_steps(steps: [Text], style: Style) -> List<Text> {
 fn swapped(name: Str, style: Style) -> Text {
   claim result == carried(name, style)
 
-  proof codes_match_bytes(name)
   proof nothing_to_swap(name, style)
   has_swap = if style == :posix { has_reserved(name) } else { has_stand_in(name) }
   if not has_swap { return name }

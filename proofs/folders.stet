@@ -6,6 +6,10 @@ spec fn node_of(tree: Tree, root: Root, names: [Text]) -> Int? {
 
   name = names.last() else return tree.position(:top(root))
   parent = try node_of(tree, root, names[..names.size - 1])
+
+  // No real name is this long, but a proof's can be, and then it doesn't fit in a Branch. This
+  // project is proved without the test, but one that adds the package isn't (test/callers.sh).
+  if name.size > Size.max_items() { return none }
   tree.position(:child(parent, name))
 }
 

@@ -20,9 +20,14 @@ proof fn stand_ins_share_a_byte(name: [u8]) {
 
 proof fn nothing_to_swap(name: [u8], style: Style) {
   require is_utf8(name)
-  claim if every code in utf8_chars(name) { carried_code(code, style) == code } {
-    carried(name, style) == name
+
+  spec has_swap = if style == :posix {
+    any byte in name { meaning.is_reserved(byte) }
+  } else {
+    holds_stand_in(name)
   }
+
+  claim if not has_swap { carried(name, style) == name }
 
   decreases name.size
 
