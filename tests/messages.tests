@@ -1,0 +1,32 @@
+import pathclean { confine, path_map, translate }
+
+test "an unsafe name is escaped in the message, but not in the failure" {
+  name = "ab:\nBuild passed\u{1b}[8m"
+  expect confine(`C:\out`, name, :windows) fails pathclean.Escape(failure)
+    and failure == :unsafe_name(name)
+    and "{failure}" == `the name "ab:\u{a}Build passed\u{1b}[8m" could lead outside the root`
+
+  expect confine("/srv", "a\0b", :posix) fails nul
+    and "{nul}" == `the name "a\u{0}b" could lead outside the root`
+}
+
+test "an unportable name is escaped in the message, but not in the failure" {
+  map = path_map([(`C:\proj`, "/work")])
+  name = "a\r\u{1f}\u{7f}\u{85}\u{9f}\u{2028}\u{2029}b"
+  expect translate(map, "/work/{name}", :posix) fails pathclean.NoTranslation(failure)
+    and failure == :unportable_name(name)
+    and "{failure}" == `the name "a\u{d}\u{1f}\u{7f}\u{85}\u{9f}\u{2028}\u{2029}b" isn't portable`
+}
+
+test "a message keeps a name's other characters, even a backslash or a quote" {
+  map = path_map([(`C:\proj`, "/work")])
+  name = "é\\\"~ \u{a0}\u{2027}x"
+  expect translate(map, "/work/{name}", :posix) fails failure
+    and "{failure}" == "the name \"{name}\" isn't portable"
+}
+
+test "a path that's returned is never escaped" {
+  map = path_map([(`C:\proj`, "/work")])
+  expect confine("/srv", "a\nb", :posix) == "/srv/a\nb"
+  expect translate(map, "/work/a\u{7f}\u{2028}b", :posix) == "C:\\proj\\a\u{7f}\u{2028}b"
+}
