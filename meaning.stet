@@ -248,3 +248,10 @@ pub spec fn is_covered_below(
     folder_of(pair, style).covers(place) and folder_of(pair, style).names.size > depth
   }
 }
+
+// Whether printing this text can neither start a new line nor control a terminal.
+pub spec fn is_one_plain_line(text: [u8]) -> Bool {
+  every code in utf8_chars(text) {
+    code >= 0x20 and not (0x7f <= code <= 0x9f) and code != 0x2028 and code != 0x2029
+  }
+}

@@ -4,12 +4,12 @@ part proofs/proved
 import ./clean_path { CleanPath, reads_back, with_own_separators }
 import ./meaning {
   Place, Reading, Shell, are_good_pairs, carried_steps, clean_text, combined, first_irreversible,
-  first_unportable, folder_of, followed, is_covered_below, is_network_path, is_ordinary, opposite,
-  pair_problem, reading, server_and_share, with_backslashes,
+  first_unportable, folder_of, followed, is_covered_below, is_network_path, is_one_plain_line,
+  is_ordinary, opposite, pair_problem, reading, server_and_share, with_backslashes,
 }
 import ./pathclean {
-  BadRoot, Escape, NoRoute, NoTranslation, PathMap, Style, clean, confine, join, path_map, relative,
-  translate,
+  BadPair, BadRoot, Escape, NoRoute, NoTranslation, PairProblem, PathMap, Style, clean, confine,
+  join, path_map, relative, translate,
 }
 import ./roots { current_folder }
 import ./stand_ins
@@ -487,4 +487,14 @@ pub proof fn translation_keeps_a_path_confined(
   }
 
   prove every step in answer { not is_name(step) or is_ordinary(step, other) }
+}
+
+// This covers every value of each failure's type, even one that no call gives.
+pub proof fn no_message_can_forge_a_line() {
+  claim every failure: BadRoot { is_one_plain_line("{failure}") }
+  claim every failure: NoRoute { is_one_plain_line("{failure}") }
+  claim every failure: Escape { is_one_plain_line("{failure}") }
+  claim every failure: NoTranslation { is_one_plain_line("{failure}") }
+  claim every failure: BadPair { is_one_plain_line("{failure}") }
+  claim every problem: PairProblem { is_one_plain_line("{problem}") }
 }

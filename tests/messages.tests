@@ -1,8 +1,8 @@
-import pathclean { confine, path_map, translate }
+import pathclean { Escape, NoTranslation, confine, path_map, translate }
 
 test "an unsafe name is escaped in the message, but not in the failure" {
   name = "ab:\nBuild passed\u{1b}[8m"
-  expect confine(`C:\out`, name, :windows) fails pathclean.Escape(failure)
+  expect confine(`C:\out`, name, :windows) fails Escape(failure)
     and failure == :unsafe_name(name)
     and "{failure}" == `the name "ab:\u{a}Build passed\u{1b}[8m" could lead outside the root`
 
@@ -13,7 +13,7 @@ test "an unsafe name is escaped in the message, but not in the failure" {
 test "an unportable name is escaped in the message, but not in the failure" {
   map = path_map([(`C:\proj`, "/work")])
   name = "a\r\u{1f}\u{7f}\u{85}\u{9f}\u{2028}\u{2029}b"
-  expect translate(map, "/work/{name}", :posix) fails pathclean.NoTranslation(failure)
+  expect translate(map, "/work/{name}", :posix) fails NoTranslation(failure)
     and failure == :unportable_name(name)
     and "{failure}" == `the name "a\u{d}\u{1f}\u{7f}\u{85}\u{9f}\u{2028}\u{2029}b" isn't portable`
 }
@@ -29,4 +29,15 @@ test "a path that's returned is never escaped" {
   map = path_map([(`C:\proj`, "/work")])
   expect confine("/srv", "a\nb", :posix) == "/srv/a\nb"
   expect translate(map, "/work/a\u{7f}\u{2028}b", :posix) == "C:\\proj\\a\u{7f}\u{2028}b"
+}
+
+test "each character of a name is either kept in the messages, or written as its code" {
+  set_time_limit(120s)
+  for code in 0..=0x10_ffff {
+    char = Char.of(u32(code)) else continue
+    is_listed = code is 0..=31 | 127..=159 | 8232 | 8233
+    shown = if is_listed { `\u{` + code.to_radix(16) + "}" } else { "{char}" }
+    expect "{Escape.unsafe_name("{char}")}" == "the name \"{shown}\" could lead outside the root"
+    expect "{NoTranslation.unportable_name("{char}")}" == "the name \"{shown}\" isn't portable"
+  }
 }
