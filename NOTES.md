@@ -24,6 +24,10 @@
 10. A name that's carried into a Windows path never has any of `" * : < > ? |`.
 11. Translation changes nothing in a name but those seven characters and their stand-ins, one for
     one.
+12. A program that adds the package can be proved and released, whichever of its calls it uses, with
+    no proofs or settings of its own for the package's sake.
+13. No failure's message has a character below the space, from U+007F to U+009F, or at U+2028 or
+    U+2029, whatever the input.
 
 ## Other rules
 - The empty path is the current folder, `.`.

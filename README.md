@@ -144,6 +144,12 @@ the first `reason` of these that applies.
 | `PairProblem.not_absolute` | A folder isn't absolute. A Windows one has to start from a drive's top or a share |
 | `PairProblem.repeated_folder` | Either cleaned folder is the same as an earlier pair's in that style |
 
+Printing a failure's message can't start a new line, or send an escape code to a terminal. Where it
+gives a name, each character below the space, from U+007F to U+009F, or at U+2028 or U+2029 is
+written as its code, as in `the name "a\u{1b}[8m" isn't portable`. Every other character stays as it
+is, even a backslash or a quote. **The name that the failure holds isn't escaped, and nor is any
+path that a call returns,** so print those with `Console.line` or `Log.line` if you don't trust them.
+
 ## What's proved
 These hold for every text, in both styles, and are stated in proved.stet. Where a path "leads" is
 the folder that a model of a shell reaches by following it, wherever it starts. meaning.stet defines
@@ -153,6 +159,8 @@ that shell, and how a path is read, without calling the package's code.
 - It ends, and can't panic, short of running out of memory (pathclean.stet).
 - It refuses a Windows path whose root is malformed, and says which `BadRoot` it has.
 - For any other refusal, it gives the first reason under "Failures" that applies.
+- No failure's message has a character below the space, from U+007F to U+009F, or at U+2028 or
+  U+2029.
 
 **`clean` and `join`**
 - They refuse only a malformed root, and otherwise return exactly the text that meaning.stet
@@ -207,6 +215,10 @@ No rule is left to a check at run time, and no test runs on Windows itself.
   It compares translation with a search through the list of pairs, and tests/translation.tests has
   examples of each rule, as tests/stand_ins.tests does of the swap. stand_ins.tests tries the swap
   on every Unicode character.
-- The failures' messages.
+- The wording of the failures' messages. tests/messages.tests tries how a name is shown in them, for
+  every Unicode character.
+- That a program which adds the package can be proved and released. test/callers.sh tries one that
+  translates and one that uses every call. slow/every_caller.sh tries every choice of calls, and has
+  to be run by hand.
 - That paths of millions of steps or bytes finish, as does a map of 500,000 pairs
   (test/long_paths.stet). No limit on time or memory is proved.

@@ -2,6 +2,7 @@
 part proofs/clean_path
 
 import ./meaning { Reading, carried_steps, is_ordinary, reading, with_backslashes }
+import ./messages { escaped }
 import ./roots { Root, Style, current_folder, has_own_separators, split_root }
 import ./stand_ins { swapped_steps }
 import ./steps as walks { are_simplified, follow, is_name, simplify, walked }
@@ -30,7 +31,7 @@ pub Escape is Shown {
     match self {
       :above_root => "the path climbs above its root"
       :own_root => "the path has a root or a drive of its own"
-      :unsafe_name(name) => "the name \"{name}\" could lead outside the root"
+      :unsafe_name(name) => "the name \"{escaped(name)}\" could lead outside the root"
     }
   }
 }

@@ -7,6 +7,7 @@ import ./meaning {
   first_unportable, folder_of, followed, is_covered_below, is_network_path, is_one_plain_line,
   is_ordinary, opposite, pair_problem, reading, server_and_share, with_backslashes,
 }
+import ./messages { escaped, plain_parts_make_a_plain_line, printable_ascii_is_plain }
 import ./pathclean {
   BadPair, BadRoot, Escape, NoRoute, NoTranslation, PairProblem, PathMap, Style, clean, confine,
   join, path_map, relative, translate,
@@ -491,10 +492,24 @@ pub proof fn translation_keeps_a_path_confined(
 
 // This covers every value of each failure's type, even one that no call gives.
 pub proof fn no_message_can_forge_a_line() {
-  claim every failure: BadRoot { is_one_plain_line("{failure}") }
-  claim every failure: NoRoute { is_one_plain_line("{failure}") }
-  claim every failure: Escape { is_one_plain_line("{failure}") }
-  claim every failure: NoTranslation { is_one_plain_line("{failure}") }
-  claim every failure: BadPair { is_one_plain_line("{failure}") }
-  claim every problem: PairProblem { is_one_plain_line("{problem}") }
+  claim every failure: BadRoot { is_one_plain_line("{failure}") } by {
+    printable_ascii_is_plain("{failure}")
+  }
+
+  claim every failure: NoRoute { is_one_plain_line("{failure}") } by {
+    printable_ascii_is_plain("{failure}")
+  }
+
+  claim every failure: Escape { is_one_plain_line("{failure}") } by { escape_is_plain(failure) }
+  claim every failure: NoTranslation { is_one_plain_line("{failure}") } by {
+    no_translation_is_plain(failure)
+  }
+
+  claim every failure: BadPair { is_one_plain_line("{failure}") } by {
+    printable_ascii_is_plain("{failure}")
+  }
+
+  claim every problem: PairProblem { is_one_plain_line("{problem}") } by {
+    printable_ascii_is_plain("{problem}")
+  }
 }

@@ -7,14 +7,16 @@ fn place_outputs(project: Str, outputs: [Str], style: Style) {
   build = pathclean.join(project, "build", style)
   Console.print("In {pathclean.clean(project, style)}:")
 
+  // An output's name may have a line break or an escape code, even if it's allowed. Console.line
+  // escapes those, and Console.print wouldn't.
   for output in outputs {
     file = pathclean.confine(build, output, style) catch e {
-      Console.print("  {output} is refused: {e}")
+      Console.line("  {output} is refused: {e}")
       continue
     }
 
     route = pathclean.relative(sources, file, style)
-    Console.print("  {output} goes to {file}, which is {route} from the sources")
+    Console.line("  {output} goes to {file}, which is {route} from the sources")
   }
 }
 

@@ -118,3 +118,23 @@ proof fn portable_steps_are_only_swapped(steps: [Text], style: Style) {
     stand_ins.swap_keeps_other_bytes(step, style)
   }
 }
+
+proof fn escape_is_plain(failure: Escape) {
+  claim is_one_plain_line("{failure}")
+
+  if failure is :unsafe_name(name) {
+    plain_parts_make_a_plain_line(`the name "`, escaped(name), `" could lead outside the root`)
+  } else {
+    printable_ascii_is_plain("{failure}")
+  }
+}
+
+proof fn no_translation_is_plain(failure: NoTranslation) {
+  claim is_one_plain_line("{failure}")
+
+  if failure is :unportable_name(name) {
+    plain_parts_make_a_plain_line(`the name "`, escaped(name), `" isn't portable`)
+  } else {
+    printable_ascii_is_plain("{failure}")
+  }
+}

@@ -53,6 +53,16 @@ fn check_long_swaps() {
   }
 }
 
+fn check_long_message() {
+  allowed = confine("/", "\0é\u{2028}".repeat(depth), :posix) catch refusal {
+    shown = `\u{0}é\u{2028}`.repeat(depth)
+    check("{refusal}" == "the name \"{shown}\" could lead outside the root", "a long message")
+    return
+  }
+
+  panic("a name with a NUL was allowed, in a path of {allowed.size} bytes")
+}
+
 fn check_many_pairs() {
   pairs = List.filled_by(500_000, n => ("C:/jobs/{n}", "/work/{n}/out"))
   map = path_map(pairs)
@@ -66,6 +76,7 @@ fn main() {
   check_long_names()
   check_long_translations()
   check_long_swaps()
+  check_long_message()
   check_many_pairs()
 
   down = "a//./".repeat(depth)
