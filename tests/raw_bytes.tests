@@ -1,0 +1,41 @@
+// A byte that isn't UTF-8 reaches the package as a character from U+10FE80 to U+10FEFF.
+import pathclean { PathMap, Style, clean, confine, join, path_map, relative, translate }
+
+fn work_map() -> PathMap { path_map([(`C:\proj`, "/work")]) }
+
+test "a name that isn't UTF-8 is unportable, in either direction" {
+  map = work_map()
+  expect translate(map, "/work/caf\u{10fee9}.c", :posix) fails :unportable_name("caf\u{10fee9}.c")
+  expect translate(map, "..\\a\u{10fe80}", :windows) fails :unportable_name("a\u{10fe80}")
+  expect translate(map, "C:\\proj\\\u{10feff}\\b", :windows) fails :unportable_name("\u{10feff}")
+}
+
+test "the characters on either side of the raw bytes are carried over" {
+  expect translate(work_map(), "a\u{10fe7f}\u{10ff00}", each(Style.all)) == "a\u{10fe7f}\u{10ff00}"
+}
+
+test "a name that isn't UTF-8 ranks with one that has a backslash" {
+  map = path_map([(`C:\proj`, "/work"), (`C:\proj\x`, "/x")])
+  expect translate(map, "/work/x/\u{10fee9}", :posix) fails :unportable_name("\u{10fee9}")
+  expect translate(map, "/work/a\u{f03a}/\u{10fee9}/aux", :posix) fails :unportable_name(
+    "\u{10fee9}"
+  )
+  expect translate(map, "/work/aux/\u{10fee9}", :posix) fails :unportable_name("aux")
+  expect translate(map, "/other/\u{10fee9}", :posix) fails :no_pair
+}
+
+test "a name that isn't carried over needn't be UTF-8" {
+  map = path_map([(`D:\old`, "/caf\u{10fee9}")])
+  expect translate(map, "/caf\u{10fee9}/a", :posix) == `D:\old\a`
+  expect translate(map, `D:\old\a`, :windows) == "/caf\u{10fee9}/a"
+  expect translate(map, "\u{10fee9}/../a", each(Style.all)) == "a"
+}
+
+test "the other calls allow a name that isn't UTF-8" {
+  name = "caf\u{10fee9}.c"
+  expect clean("./{name}", each(Style.all)) == name
+  expect join("/srv", name, :posix) == "/srv/{name}"
+  expect relative("/srv", "/srv/{name}", :posix) == name
+  expect confine("/srv", "./{name}", :posix) == "/srv/{name}"
+  expect confine(`C:\out`, name, :windows) == "C:\\out\\{name}"
+}
