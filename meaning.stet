@@ -160,6 +160,11 @@ pub spec fn holds_stand_in(name: [u8]) -> Bool {
   any code in utf8_chars(name) { is_reserved(code - 0xf000) }
 }
 
+// A byte of a file's name that isn't UTF-8 is read as the character at U+10FE00 plus that byte.
+pub spec fn holds_raw_byte(name: [u8]) -> Bool {
+  any code in utf8_chars(name) { 0x10_fe80 <= code <= 0x10_feff }
+}
+
 // Whether a translation may carry this name over from `style`.
 pub spec fn is_portable(name: [u8], style: Style) -> Bool {
   (every byte in name {
@@ -168,6 +173,7 @@ pub spec fn is_portable(name: [u8], style: Style) -> Bool {
     and name.last() != '.'
     and name.last() != ' '
     and not names_a_device(name)
+    and not holds_raw_byte(name)
 }
 
 pub spec fn first_unportable(steps: [[u8]], style: Style) -> Int? {

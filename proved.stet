@@ -391,7 +391,9 @@ spec fn is_only_swapped(name: [u8], answer: [u8], style: Style) -> Bool {
   posix_codes = utf8_chars(posix)
   windows_codes = utf8_chars(windows)
 
-  (every byte in seven { not windows.has(byte) })
+  // A byte that isn't UTF-8 can't cross at all, since no text says what the other side calls it.
+  (every code in posix_codes + windows_codes { code < 0x10_fe80 or code > 0x10_feff })
+    and (every byte in seven { not windows.has(byte) })
     and posix_codes.size == windows_codes.size
     and every at, code in posix_codes {
       windows_codes[at] == code

@@ -227,6 +227,7 @@ const names: List<Text> = [
   "Com5.log",
   "<a*b>",
   "a\u{f03a}b",
+  "caf\u{10fee9}.c",
   "a\0b",
   "a-very-long-name-".repeat(20),
 ]
@@ -351,6 +352,7 @@ fn is_portable(given: Str, style: Style) -> Bool {
   name: Text = if style == :posix { carried(given, style) } else { given }
   not is_odd(name, :windows)
     and name.chars.all(char => char >= ' ' and not `\<>:"|?*`.contains("{char}"))
+    and name.chars.all(char => char < '\u{10fe80}' or char > '\u{10feff}')
     and name.trim_end_chars(" ").trim_end_chars(".") == name
 }
 

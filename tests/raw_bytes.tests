@@ -1,5 +1,6 @@
 // A byte that isn't UTF-8 reaches the package as a character from U+10FE80 to U+10FEFF.
 import pathclean { PathMap, Style, clean, confine, join, path_map, relative, translate }
+import system
 
 fn work_map() -> PathMap { path_map([(`C:\proj`, "/work")]) }
 
@@ -38,4 +39,23 @@ test "the other calls allow a name that isn't UTF-8" {
   expect relative("/srv", "/srv/{name}", :posix) == name
   expect confine("/srv", "./{name}", :posix) == "/srv/{name}"
   expect confine(`C:\out`, name, :windows) == "C:\\out\\{name}"
+}
+
+// This asks Stet how it reads a file's name, so it doesn't depend on which characters it uses.
+fn expect_translated_only_if_utf8(bytes: [u8], style: Style) {
+  name = system.decode_file_name(bytes)
+  if bytes.utf8() is none {
+    expect translate(work_map(), name, style) fails :unportable_name(refused) and refused == name
+  } else {
+    expect translate(work_map(), name, style).bytes == bytes
+  }
+}
+
+test "a name of any two bytes outside ASCII is translated just when they're UTF-8" {
+  style = each(Style.all)
+  for first in 128..256 {
+    for second in 128..256 {
+      expect_translated_only_if_utf8([u8(first), u8(second)], style)
+    }
+  }
 }
