@@ -28,6 +28,7 @@
     no proofs or settings of its own for the package's sake.
 13. No failure's message has a character below the space, from U+007F to U+009F, or at U+2028 or
     U+2029, whatever the input.
+14. No name that's carried over has a character from U+10FE80 to U+10FEFF.
 
 ## Other rules
 - The empty path is the current folder, `.`.
@@ -52,7 +53,7 @@
 - The paths in one call of `clean`, `join`, `relative` or `confine` share one style.
 - Each of the seven characters has a stand-in, at U+F000 plus its own code. In a name that's carried
   over, the character becomes its stand-in from POSIX, and the stand-in its character from Windows.
-- A name is unportable if it has a backslash or a character below the space, ends in a dot or a
-  space, or is a Windows device. So is a Windows name with one of the seven characters. The refusal
-  gives the name as it was written.
+- A name is unportable if it has a backslash, a character below the space or one from U+10FE80 to
+  U+10FEFF, ends in a dot or a space, or is a Windows device. So is a Windows name with one of the
+  seven characters. The refusal gives the name as it was written.
 - Nothing is swapped in a pair's own folders. Whether an answer is hidden is judged after the swap.

@@ -87,6 +87,11 @@ In drives and shares, the letters A to Z match in either case, though `é` doesn
 `C:\proj\Cache` isn't hidden. Two POSIX paths that differ only in case can become one file on
 Windows.
 
+A byte of a file's name that isn't UTF-8 reaches the package as a character from U+10FE80 to
+U+10FEFF. The text can't say what the other system calls that file, so a name with one of those is
+never carried over, in either direction. A pair's own folders may have them, and the other calls
+allow them.
+
 ### Colons and wildcards
 Windows can't have seven characters in a name, so a folder that's shared with it stores a stand-in
 for each, at U+F000 plus the character's code.
@@ -131,7 +136,7 @@ before you translate a path.
 | `Escape.unsafe_name(name)` | `confine` | A name has a NUL byte. Or, in the Windows style, it's a device such as `nul.txt`, has `:` or `?`, or is only dots and spaces |
 | `NoTranslation.needs_current_folder` | `translate` | The path depends on Windows' current drive or a drive's current folder, as `\a` and `C:a` do |
 | `NoTranslation.no_pair` | `translate` | The path is absolute, and no pair covers it |
-| `NoTranslation.unportable_name(name)` | `translate` | A name that would be carried over has a backslash or a character below the space, ends in a dot or a space, or is a Windows device. Or, from Windows, it has one of `" * : < > ? \|`. The first is reported, as it was written. A `..` step isn't a name |
+| `NoTranslation.unportable_name(name)` | `translate` | A name that would be carried over has a backslash, a character below the space or a byte that isn't UTF-8, ends in a dot or a space, or is a Windows device. Or, from Windows, it has one of `" * : < > ? \|`. The first is reported, as it was written. A `..` step isn't a name |
 | `NoTranslation.hidden` | `translate` | In the answer's style, a deeper pair's folder covers the answer, so it may name another place |
 | `NoTranslation.unportable_name(name)` | `translate` | None of those applies, but a POSIX name that would be carried over already has a stand-in. The first is reported |
 
@@ -190,6 +195,7 @@ that shell, and how a path is read, without calling the package's code.
   order of the map's pairs makes no difference.
 - A name that's carried into a Windows path has none of `" * : < > ? |`. Translation changes nothing
   in a name but those characters and their stand-ins, one for one.
+- No name that's carried over has a character from U+10FE80 to U+10FEFF.
 - Translating an answer back with the same map succeeds, and gives exactly the cleaned original.
 - A translated path is clean, and is absolute exactly when the original was.
 - When a relative path is translated, `confine` allows the answer exactly when it allows the
@@ -215,6 +221,8 @@ No rule is left to a check at run time, and no test runs on Windows itself.
   It compares translation with a search through the list of pairs, and tests/translation.tests has
   examples of each rule, as tests/stand_ins.tests does of the swap. stand_ins.tests tries the swap
   on every Unicode character.
+- That the characters from U+10FE80 to U+10FEFF are the ones that Stet gives for bytes that aren't
+  UTF-8 (tests/raw_bytes.tests).
 - The wording of the failures' messages. tests/messages.tests tries how a name is shown in them, for
   every Unicode character.
 - That a program which adds the package can be proved and released. test/callers.sh tries one that

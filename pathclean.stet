@@ -43,8 +43,9 @@ pub type PairProblem = translation.PairProblem
 //   `\a` and `C:a` do.
 // - :no_pair if it's absolute, and no pair covers it.
 // - :unportable_name(name) for the first name to be carried over that has a character below the
-//   space or a backslash, ends in a dot or a space, or is a Windows device. A Windows name can't
-//   have any of `" * : < > ? |` either. The name is given as it was written.
+//   space or a backslash, ends in a dot or a space, or is a Windows device. Nor can it have a
+//   character from U+10FE80 to U+10FEFF, which stands for a byte that isn't UTF-8. A Windows name
+//   can't have any of `" * : < > ? |` either. The name is given as it was written.
 // - :hidden if a deeper pair's folder covers the answer, which may then name another place.
 // - :unportable_name(name) for the first POSIX name to be carried over that already has a stand-in,
 //   since it would come back as another name.

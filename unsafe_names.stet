@@ -2,7 +2,9 @@
 // and those that can't be carried from one style to the other.
 part proofs/unsafe_names
 
-import ./meaning { carried, is_device, is_ignored, is_ordinary, is_portable, names_a_device }
+import ./meaning {
+  carried, holds_raw_byte, is_device, is_ignored, is_ordinary, is_portable, names_a_device,
+}
 import ./roots { Style }
 import ./stand_ins { has_reserved }
 
@@ -30,6 +32,18 @@ pub fn is_portable_name(name: Str, style: Style) -> Bool {
     and not name.ends_with(".")
     and not name.ends_with(" ")
     and not is_device_name(name)
+    and not has_raw_byte(name)
+}
+
+// Stet reads a byte that isn't UTF-8 as one of these characters. They can't say what another system
+// calls the file.
+fn has_raw_byte(name: Str) -> Bool {
+  claim result == holds_raw_byte(name)
+
+  proof raw_bytes_begin_alike(name)
+
+  // In UTF-8 each of them begins with this byte, so most names needn't be decoded.
+  name.has(0xf4) and name.char_list().any(char => char is '\u{10fe80}'..='\u{10feff}')
 }
 
 // Windows finds these devices in every folder. Before Windows 11, an extension makes no difference.

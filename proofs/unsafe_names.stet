@@ -13,12 +13,28 @@ proof fn case_is_ignored(word: [u8], upper: [u8]) {
   claim word.lower_ascii() == upper.lower_ascii()
 }
 
+proof fn raw_bytes_begin_alike(name: [u8]) {
+  require is_utf8(name)
+  claim if holds_raw_byte(name) { name.has(0xf4) }
+  decreases name.size
+
+  if name.size > 0 { raw_bytes_begin_alike(name[utf8_width(name[0])..]) }
+}
+
+proof fn swap_adds_no_raw_byte(name: [u8], style: Style) {
+  require is_utf8(name), not holds_raw_byte(name)
+  claim not holds_raw_byte(carried(name, style))
+
+  stand_ins.swap_is_one_for_one(name, style)
+}
+
 // A name that can be carried over can be carried back.
 pub proof fn swap_keeps_name_portable(name: [u8], style: Style) {
   require is_utf8(name), is_portable(name, style)
   claim is_portable(carried(name, style), style.other())
 
   answer = carried(name, style)
+  swap_adds_no_raw_byte(name, style)
   stand_ins.swap_keeps_other_bytes(name, style)
   stand_ins.swap_keeps_end(name, style)
   stand_ins.swap_keeps_start(name, style)
