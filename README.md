@@ -35,6 +35,11 @@ builds it.
 | `path_map(pairs)` | A `PathMap`, from pairs of a Windows folder and the POSIX folder that is the same place |
 | `translate(map, path, style)` | The clean path in the other style. `style` is the one that `path` is written in |
 
+**`confine` keeps a path beneath the root, but not away from any name there.** Windows may reach one
+file by another case, a trailing dot or space, or a short name such as `SECRET~1`. So
+`.git.\config` is allowed, as is `a.exe` followed by a space, and they'd get past a check of your own
+for `.git` or `.exe`.
+
 Time and memory grow in proportion to the paths' length, which has no limit. A map may have any
 number of pairs, and `translate` doesn't search through them.
 
@@ -81,6 +86,11 @@ never changes a translation. A path is cleaned first too.
 - An absolute path uses the pair whose folder covers it: the folder is that path or lies above it,
   by whole names. If several do, the deepest wins. The answer is that pair's other folder, followed
   by the remaining names, which are carried over.
+
+**The whole text is read as one path in the given style,** so first take off any line number, pattern
+or URL scheme. Each of these could be a real POSIX path, so it's translated with no warning:
+`/work/a.c:12:3` and `/work/src/*.c` come back with stand-ins, and `file:///work/a.c` and
+`C:/proj/a.c` become relative paths.
 
 In drives and shares, the letters A to Z match in either case, though `é` doesn't match `É`. But
 **names match only if their case does,** as in a route. So above, no pair covers `C:\Proj\a.c`, and

@@ -177,6 +177,11 @@ test "a confined join allows the names that only resemble those" {
   expect confine(`C:\out`, name, :windows) == "C:\\out\\{name}"
 }
 
+test "a confined join allows Windows' other spellings of a name beneath its root" {
+  path = each(`.git.\config`, "a.exe ", `.GIT\config`, "SECRET~1")
+  expect confine(`C:\out`, path, :windows) == "C:\\out\\{path}"
+}
+
 test "a confined join refuses every Windows device, however it's spelled" {
   ports =
     "1 2 3 4 5 6 7 8 9 ¹ ² ³".words().list().flat_map(number => ["com{number}", "lpt{number}"])

@@ -25,6 +25,14 @@ test "a relative path is swapped too, and never turns into a drive or a device" 
   expect translate(map, "aux:", :posix) == "aux\u{f03a}"
 }
 
+test "the whole text is read as one path, even with a line number, a pattern or a URL's scheme" {
+  map = logs_map()
+  expect translate(map, "/work/a.c:12:3", :posix) == "C:\\proj\\a.c\u{f03a}12\u{f03a}3"
+  expect translate(map, "/work/src/*.c", :posix) == "C:\\proj\\src\\\u{f02a}.c"
+  expect translate(map, "file:///work/a.c", :posix) == "file\u{f03a}\\work\\a.c"
+  expect translate(map, "C:/proj/a.c", :posix) == "C\u{f03a}\\proj\\a.c"
+}
+
 test "the characters near the stand-ins are carried over as they are" {
   map = logs_map()
   expect translate(map, "a\u{f02f}b\\\u{f05c}\u{f041}", :windows) == "a\u{f02f}b/\u{f05c}\u{f041}"
