@@ -1,12 +1,7 @@
 # Notes
 
 ## Open questions about the spec
-- **What should become of a POSIX name that already has a stand-in,** such as U+F03A? The ticket on
-  colons and wildcards would carry it over as it is, but it would come back as `:`, which breaks
-  rule 7, and two POSIX files would become one on Windows. So it's refused as an unportable name,
-  though it used to be translated. Every other refusal comes first, even `hidden`, so only paths
-  that would break rule 7 are affected. Allowing them takes an exception to rule 7, or an escape,
-  which rule 11 forbids.
+None.
 
 ## Rules that must always hold
 1. A cleaned path leads to the same place as the path that I gave, from the same root. A join leads
