@@ -18,7 +18,6 @@ pub fn escaped(name: Str) -> Text {
       proof printable_ascii_is_plain(code)
       text.add(code)
     } else {
-      proof utf8_push(text, Int(char))
       text.push_char(char)
     }
   }

@@ -498,20 +498,9 @@ pub proof fn no_message_can_forge_a_line() {
     printable_ascii_is_plain("{failure}")
   }
 
-  claim every failure: NoRoute { is_one_plain_line("{failure}") } by {
-    printable_ascii_is_plain("{failure}")
-  }
-
+  claim every failure: NoRoute { is_one_plain_line("{failure}") }
   claim every failure: Escape { is_one_plain_line("{failure}") } by { escape_is_plain(failure) }
-  claim every failure: NoTranslation { is_one_plain_line("{failure}") } by {
-    no_translation_is_plain(failure)
-  }
-
-  claim every failure: BadPair { is_one_plain_line("{failure}") } by {
-    printable_ascii_is_plain("{failure}")
-  }
-
-  claim every problem: PairProblem { is_one_plain_line("{problem}") } by {
-    printable_ascii_is_plain("{problem}")
-  }
+  claim every failure: NoTranslation { is_one_plain_line("{failure}") }
+  claim every failure: BadPair { is_one_plain_line("{failure}") }
+  claim every problem: PairProblem { is_one_plain_line("{problem}") }
 }

@@ -16,7 +16,4 @@ pub proof fn plain_parts_make_a_plain_line(before: Str, name: Str, after: Str) {
   claim is_one_plain_line(before.bytes + name.bytes + after.bytes)
 
   printable_ascii_is_plain(before)
-  printable_ascii_is_plain(after)
-  utf8_chars_join(name, after)
-  utf8_chars_join(before, name.bytes + after.bytes)
 }

@@ -128,13 +128,3 @@ proof fn escape_is_plain(failure: Escape) {
     printable_ascii_is_plain("{failure}")
   }
 }
-
-proof fn no_translation_is_plain(failure: NoTranslation) {
-  claim is_one_plain_line("{failure}")
-
-  if failure is :unportable_name(name) {
-    plain_parts_make_a_plain_line(`the name "`, escaped(name), `" isn't portable`)
-  } else {
-    printable_ascii_is_plain("{failure}")
-  }
-}

@@ -65,6 +65,8 @@ pub proof fn swap_is_undone(name: [u8], style: Style) {
   codes_match_bytes(name)
   swap_is_one_for_one(name, style)
   swap_is_one_for_one(answer, style.other())
+
+  // Each character comes back, so the whole name does.
   prove every code in utf8_chars(name) {
     carried_code(carried_code(code, style), style.other()) == code
   }

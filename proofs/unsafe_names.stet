@@ -25,6 +25,7 @@ proof fn swap_adds_no_raw_byte(name: [u8], style: Style) {
   require is_utf8(name), not holds_raw_byte(name)
   claim not holds_raw_byte(carried(name, style))
 
+  // Each character is swapped by itself, and none becomes a raw byte.
   stand_ins.swap_is_one_for_one(name, style)
 }
 
