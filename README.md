@@ -37,8 +37,8 @@ builds it.
 
 **`confine` keeps a path beneath the root, but not away from any name there.** Windows may reach one
 file by another case, a trailing dot or space, or a short name such as `SECRET~1`. So
-`.git.\config` is allowed, as is `a.exe` followed by a space, and they'd get past a check of your own
-for `.git` or `.exe`.
+`.git.\config` is allowed, as is `a.exe` followed by a space, and they'd get past a check of your
+own for `.git` or `.exe`.
 
 Time and memory grow in proportion to the paths' length, which has no limit. A map may have any
 number of pairs, and `translate` doesn't search through them.
@@ -87,8 +87,8 @@ never changes a translation. A path is cleaned first too.
   by whole names. If several do, the deepest wins. The answer is that pair's other folder, followed
   by the remaining names, which are carried over.
 
-**The whole text is read as one path in the given style,** so first take off any line number, pattern
-or URL scheme. Each of these could be a real POSIX path, so it's translated with no warning:
+**The whole text is read as one path in the given style,** so first take off any line number,
+pattern or URL scheme. Each of these could be a real POSIX path, so it's translated with no warning:
 `/work/a.c:12:3` and `/work/src/*.c` come back with stand-ins, and `file:///work/a.c` and
 `C:/proj/a.c` become relative paths.
 
@@ -146,7 +146,7 @@ before you translate a path.
 | `Escape.unsafe_name(name)` | `confine` | A name has a NUL byte. Or, in the Windows style, it's a device such as `nul.txt`, has `:` or `?`, or is only dots and spaces |
 | `NoTranslation.needs_current_folder` | `translate` | The path depends on Windows' current drive or a drive's current folder, as `\a` and `C:a` do |
 | `NoTranslation.no_pair` | `translate` | The path is absolute, and no pair covers it |
-| `NoTranslation.unportable_name(name)` | `translate` | A name that would be carried over has a backslash, a character below the space or a byte that isn't UTF-8, ends in a dot or a space, or is a Windows device. Or, from Windows, it has one of `" * : < > ? \|`. The first is reported, as it was written. A `..` step isn't a name |
+| `NoTranslation.unportable_name(name)` | `translate` | A name that would be carried over has a backslash, a character below the space or one from U+10FE80 to U+10FEFF, ends in a dot or a space, or is a Windows device. Or, from Windows, it has one of `" * : < > ? \|`. The first is reported, as it was written. A `..` step isn't a name |
 | `NoTranslation.hidden` | `translate` | In the answer's style, a deeper pair's folder covers the answer, so it may name another place |
 | `NoTranslation.unportable_name(name)` | `translate` | None of those applies, but a POSIX name that would be carried over already has a stand-in. The first is reported |
 
@@ -163,7 +163,8 @@ Printing a failure's message can't start a new line, or send an escape code to a
 gives a name, each character below the space, from U+007F to U+009F, or at U+2028 or U+2029 is
 written as its code, as in `the name "a\u{1b}[8m" isn't portable`. Every other character stays as it
 is, even a backslash or a quote. **The name that the failure holds isn't escaped, and nor is any
-path that a call returns,** so print those with `Console.line` or `Log.line` if you don't trust them.
+path that a call returns,** so if you don't trust those, print them with `Console.line` or
+`Log.line`.
 
 ## What's proved
 These hold for every text, in both styles, and are stated in proved.stet. Where a path "leads" is
