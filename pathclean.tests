@@ -74,6 +74,10 @@ test join {
   `\\host\share\a`, `..\..\b`, :windows => `\\host\share\b`
 }
 
+test "a path in a drive's current folder replaces a base on a share" {
+  expect join(`\\host\share\a`, "c:b", :windows) == "C:b"
+}
+
 test "two paths never run together into a new root" {
   expect join(`\`, `\host\share`, :windows) == `\host\share`
   expect join(`\`, `??\C:\a`, :windows) == `\.\??\C:\a`
@@ -93,6 +97,11 @@ test relative {
   `C:\Src`, `C:\src\a`, :windows             => `..\src\a`
   `C:\a`, `C:\a\D:\b`, :windows              => `.\D:\b`
   `\\HOST\Share\a`, "//host/share", :windows => ".."
+}
+
+test "a join or a route can climb further above a drive's current folder" {
+  expect join("C:..", `..\a`, :windows) == `C:..\..\a`
+  expect relative(`C:..\a`, "c:../../b", :windows) == `..\..\b`
 }
 
 test "paths with different roots have no route" {
@@ -222,6 +231,22 @@ test "a confined join allows a name of any length" {
 test "a confined join only judges the names that it adds" {
   expect confine(`C:\out`, `nul\..\a`, :windows) == `C:\out\a`
   expect confine(`C:\aux`, "a", :windows) == `C:\aux\a`
+}
+
+test "a confined join allows the names that are only unsafe once something rewrites them" {
+  expect confine(`C:\out`, "-rf/*/a¥b", :windows) == `C:\out\-rf\*\a¥b`
+}
+
+test "a confined join trusts a root that ends in a space" {
+  expect confine(`C:\out `, "a", :windows) == `C:\out \a`
+}
+
+test "only A to Z are drives" {
+  expect clean(`.\1:\b`, :windows) == `1:\b`
+  expect clean(`1:\`, :windows) == "1:"
+  expect clean("é:/a/..", :windows) == "é:"
+  expect join(`C:\a`, `1:\b`, :windows) == `C:\a\1:\b`
+  expect confine(`C:\a`, `1:\b`, :windows) fails :unsafe_name("1:")
 }
 
 test "each call that takes two paths reports the first malformed one" {

@@ -18,6 +18,16 @@ test "an unportable name is escaped in the message, but not in the failure" {
     and "{failure}" == `the name "a\u{d}\u{1f}\u{7f}\u{85}\u{9f}\u{2028}\u{2029}b" isn't portable`
 }
 
+test "a message keeps a stand-in or a raw byte, beside a character that it writes as a code" {
+  map = path_map([(`C:\proj`, "/work"), (`D:\cache`, "/work/cache")])
+  expect translate(map, "/work/a\u{f03a}\u{85}", :posix) fails NoTranslation(from_posix)
+    and from_posix == :unportable_name("a\u{f03a}\u{85}")
+    and "{from_posix}" == "the name \"a\u{f03a}" + `\u{85}" isn't portable`
+
+  expect translate(map, "C:\\proj\\a\u{1b}\u{10fee9}", :windows) fails from_windows
+    and "{from_windows}" == `the name "a\u{1b}` + "\u{10fee9}\" isn't portable"
+}
+
 test "a message keeps a name's other characters, even a backslash or a quote" {
   map = path_map([(`C:\proj`, "/work")])
   name = "é\\\"~ \u{a0}\u{2027}x"

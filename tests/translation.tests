@@ -1,4 +1,6 @@
-import pathclean { BadPair, NoTranslation, PairProblem, PathMap, Style, path_map, translate }
+import pathclean {
+  BadPair, NoTranslation, PairProblem, PathMap, Style, confine, join, path_map, relative, translate,
+}
 
 fn expect_bad_second_pair(windows: Str, posix: Str, reason: PairProblem) {
   // The third pair is bad too, but only the first that's bad is reported.
@@ -45,6 +47,10 @@ test "a bad pair explains itself" {
     == "pair 30: a folder is the same as an earlier pair's"
 }
 
+fn cache_map() -> PathMap {
+  path_map([(`C:\proj`, "/work"), (`D:\cache`, "/work/cache")])
+}
+
 const build_pairs: List<(Text, Text)> = [
   ("c:/proj/", "/work"),
   (`D:\cache`, "/work/cache"),
@@ -86,6 +92,39 @@ test "a relative path needs no pair" {
   expect translate(map, `..\lib/x\..\é 1.h`, :windows) == "../lib/é 1.h"
   expect translate(map, "a//b/", :posix) == `a\b`
   expect translate(map, "", each(Style.all)) == "."
+}
+
+test "a relative path is never hidden" {
+  expect translate(cache_map(), `cache\a.o`, :windows) == "cache/a.o"
+}
+
+test "a pair's share matches in either case only for A to Z" {
+  map = path_map([(`\\Büro\É`, "/a"), (`\\büro\é`, "/b")])
+  expect translate(map, "//BüRO/É/x", :windows) == "/a/x"
+  expect translate(map, `\\büro\é\x`, :windows) == "/b/x"
+  expect translate(map, `\\BÜRO\é\x`, :windows) fails :no_pair
+  expect translate(map, "/a/x", :posix) == `\\büro\É\x`
+}
+
+test "names that differ only in case are both carried over as they are" {
+  expect translate(cache_map(), "/work/Makefile", :posix) == `C:\proj\Makefile`
+  expect translate(cache_map(), "/work/makefile", :posix) == `C:\proj\makefile`
+}
+
+test "a confined path can cross to Windows, and come back as a route" {
+  map = cache_map()
+  log = confine("/work", "out/../logs/12:30.log", :posix)
+  expect log == "/work/logs/12:30.log"
+
+  windows_log = translate(map, log, :posix)
+  expect windows_log == "C:\\proj\\logs\\12\u{f03a}30.log"
+
+  windows_route = relative(`C:\proj\src`, windows_log, :windows)
+  expect windows_route == "..\\logs\\12\u{f03a}30.log"
+
+  route = translate(map, windows_route, :windows)
+  expect route == "../logs/12:30.log"
+  expect join("/work/src", route, :posix) == log
 }
 
 test "an absolute path that no pair covers is refused" {
