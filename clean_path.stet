@@ -1,10 +1,9 @@
 // A path that has been taken apart and simplified.
 part proofs/clean_path
 
-import ./meaning { Reading, carried_steps, is_ordinary, reading, with_backslashes }
+import ./meaning { Reading, is_ordinary, reading, with_backslashes }
 import ./messages { escaped }
 import ./roots { Root, Style, current_folder, has_own_separators, split_root }
-import ./stand_ins { swapped_steps }
 import ./steps as walks { are_simplified, follow, is_name, simplify, walked }
 import ./unsafe_names { is_unsafe_name }
 
@@ -34,6 +33,12 @@ pub Escape is Shown {
       :unsafe_name(name) => "the name \"{escaped(name)}\" could lead outside the root"
     }
   }
+}
+
+pub fn CleanPath.new(take root: Root, take steps: List<Text>) -> CleanPath {
+  proved require are_simplified(steps, root.is_anchored)
+
+  CleanPath { root, steps }
 }
 
 pub fn CleanPath.parse(text: Str, style: Style) -> CleanPath {
@@ -146,27 +151,6 @@ pub fn CleanPath.route_to(self, target: CleanPath) -> CleanPath fails NoRoute {
   proof walks.walk_route(@steps, target.steps, common, steps, @root.is_anchored)
   steps.extend(target.steps[common..])
   CleanPath { root: current_folder, steps }
-}
-
-// Carries this path from `style` to the other, with `folder` in place of its root and its first
-// `depth` names.
-pub fn CleanPath.moved(self, depth: Size, folder: CleanPath, style: Style) -> CleanPath {
-  proved require @root.is_anchored, folder.root.is_anchored, depth <= @steps.size
-  claim result.root == folder.root
-  claim result.steps == folder.steps + carried_steps(@steps[depth..], style)
-
-  // No name becomes a "." or a "..", so the path stays clean.
-  proof stand_ins.swap_keeps_kinds_of_step(@steps[depth..], style)
-  CleanPath { root: folder.root, steps: folder.steps + swapped_steps(@steps[depth..], style) }
-}
-
-// Carries all of this path's steps from `style` to the other.
-pub fn CleanPath.swapped(self, style: Style) -> CleanPath {
-  claim result.root == @root and result.steps == carried_steps(@steps, style)
-
-  // No name becomes a "." or a "..", so the path stays clean.
-  proof stand_ins.swap_keeps_kinds_of_step(@steps, style)
-  CleanPath { root: @root, steps: swapped_steps(@steps, style) }
 }
 
 pub fn CleanPath.written(self, style: Style) -> Text {

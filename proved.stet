@@ -321,7 +321,7 @@ pub proof fn what_translate_returns_without_a_pair(map: PathMap, path: Str, styl
   }
 
   if CleanPath.parse(path, style) returns parsed and parsed.root == current_folder {
-    if parsed.swapped(style) returns answer { walks.walk_down([], answer.steps, false) }
+    if map.translated(parsed, style) returns answer { walks.walk_down([], answer.steps, false) }
   }
 }
 

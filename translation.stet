@@ -8,8 +8,9 @@ import ./meaning {
   pair_problem,
 }
 import ./messages { escaped }
-import ./roots { BadRoot, Style, current_folder }
-import ./stand_ins { has_stand_in }
+import ./roots { BadRoot, Root, Style, current_folder }
+import ./stand_ins { has_stand_in, swapped_steps }
+import ./steps { are_simplified }
 import ./unsafe_names { is_portable_name }
 
 // A pair's two folders have the same place in their lists.
@@ -87,28 +88,54 @@ pub fn map_of(pairs: [(Text, Text)]) -> PathMap fails BadPair {
   PathMap { windows, posix }
 }
 
-// Returns the same place in the other style.
+// Returns the same place in the other style. The refusals are tried in the order that's promised.
 internal fn PathMap.translated(self, path: CleanPath, style: Style) -> CleanPath
     fails NoTranslation {
-  if path.root == current_folder {
-    check_portable(path.steps, style)
-    check_reversible(path.steps, style)
-    return path.swapped(style)
-  }
+  pair = @pair_for(path, style)
 
+  // The steps beneath the pair's folder are carried over, or all of them if there's no pair.
+  depth = if pair is some(at) { @folders(style).list[at].steps.size } else { 0 }
+  rest = path.steps[depth..]
+
+  // A relative answer can't be hidden, so it isn't built until nothing can refuse it.
+  check_portable(rest, style)
+  absolute = if pair is some(at) { some(@carried_by_pair(at, rest, style)) } else { none }
+  check_reversible(rest, style)
+  absolute else carried_onto(current_folder, [], rest, style)
+}
+
+// Returns the position of the deepest pair that covers a path, or none for a relative path, which
+// needs no pair.
+fn PathMap.pair_for(self, path: CleanPath, style: Style) -> Size? fails NoTranslation {
+  if path.root == current_folder { return none }
   if not path.root.is_absolute(style) { fail :needs_current_folder }
+  @folders(style).deepest_covering(path) else fail :no_pair
+}
 
-  from = @folders(style)
-  to = @folders(style.other())
-  pair = from.deepest_covering(path) else fail :no_pair
-  depth = from.list[pair].steps.size
-  check_portable(path.steps[depth..], style)
+// Carries some names from `style` onto a pair's other folder, unless the answer would be hidden.
+fn PathMap.carried_by_pair(self, pair: Size, names: [Text], style: Style) -> CleanPath
+    fails NoTranslation {
+  proved require pair < @folders(style).list.size, are_simplified(names, true)
 
-  // The pair's other folder covers the answer, so any that's found instead is deeper.
-  answer = path.moved(depth, to.list[pair], style)
-  if to.deepest_covering(answer) != pair { fail :hidden }
-  check_reversible(path.steps[depth..], style)
+  folders = @folders(style.other())
+  answer = carried_onto(folders.list[pair].root, folders.list[pair].steps, names, style)
+
+  // The pair's folder covers the answer, so any that's found instead is deeper.
+  if folders.deepest_covering(answer) != pair { fail :hidden }
   answer
+}
+
+// Returns the path that has `root` and `start` as they are, and then `rest` carried from `style`.
+fn carried_onto(root: Root, start: [Text], rest: [Text], style: Style) -> CleanPath {
+  proved require are_simplified(start + rest, root.is_anchored)
+  claim result.root == root and result.steps == start + carried_steps(rest, style)
+
+  // No name becomes a "." or a "..", so the path stays clean.
+  proof stand_ins.swap_keeps_kinds_of_step(rest, style)
+  swapped = swapped_steps(rest, style)
+
+  // Adding the steps to an empty list would copy them again.
+  CleanPath.new(root, if start.is_empty() { swapped } else { start + swapped })
 }
 
 fn PathMap.folders(self, style: Style) -> read Folders {

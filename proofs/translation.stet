@@ -120,7 +120,12 @@ pub proof fn absolute_path_uses_pair(
   prove map.folders(style).deepest_covering(path) == at
   folder = map.folders(style.other()).list[at]
   if first_unportable(names, style) is none
-      and path.moved(from.names.size, folder, style) returns answer {
+      and carried_onto(
+        folder.root,
+        folder.steps,
+        path.steps[from.names.size..],
+        style,
+      ) returns answer {
     prove place_of(answer) == place
     swap_adds_no_separator(path.steps[from.names.size..], style)
     lookup_matches_pairs(map, pairs, answer, style.other())
