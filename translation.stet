@@ -8,10 +8,10 @@ import ./meaning {
   pair_problem,
 }
 import ./messages { escaped }
+import ./portable_names { is_portable_name }
 import ./roots { BadRoot, Root, Style, current_folder }
 import ./stand_ins { has_stand_in, swapped_steps }
 import ./steps { are_simplified }
-import ./unsafe_names { is_portable_name }
 
 // A pair's two folders have the same place in their lists.
 pub type PathMap { windows: Folders, posix: Folders }

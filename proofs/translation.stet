@@ -32,7 +32,7 @@ proof fn steps_come_back(steps: [Text], answer: [Text], style: Style) {
       and carried(answer[at], style.other()) == step
   } by {
     stand_ins.swap_is_undone(step, style)
-    if step != ".." { unsafe_names.swap_keeps_name_portable(step, style) }
+    if step != ".." { portable_names.swap_keeps_name_portable(step, style) }
   }
 }
 
@@ -119,15 +119,11 @@ pub proof fn absolute_path_uses_pair(
   lookup_matches_pairs(map, pairs, path, style)
   prove map.folders(style).deepest_covering(path) == at
   folder = map.folders(style.other()).list[at]
+  rest = path.steps[from.names.size..]
   if first_unportable(names, style) is none
-      and carried_onto(
-        folder.root,
-        folder.steps,
-        path.steps[from.names.size..],
-        style,
-      ) returns answer {
+      and carried_onto(folder.root, folder.steps, rest, style) returns answer {
     prove place_of(answer) == place
-    swap_adds_no_separator(path.steps[from.names.size..], style)
+    swap_adds_no_separator(rest, style)
     lookup_matches_pairs(map, pairs, answer, style.other())
     prove (map.folders(style.other()).deepest_covering(answer) == at) == not is_hidden
   }
