@@ -160,8 +160,8 @@ pub fn CleanPath.written(self, style: Style) -> Text {
 // Whether this has a path's root, and the steps that are left of its parts.
 pub spec fn CleanPath.simplifies(self, path: Reading) -> Bool {
   @root.volume.spelling() == path.volume
-    and @root.is_anchored == path.is_absolute
-    and @steps == walked([], path.parts, path.is_absolute)
+    and @root.is_anchored == path.is_anchored
+    and @steps == walked([], path.parts, path.is_anchored)
 }
 
 // Whether this folder is that path or lies above it.

@@ -5,8 +5,9 @@ import ./steps { is_name, walked }
 import ./translation { PairProblem }
 
 // A path as it was given, with nothing simplified. Its volume is spelled as in a clean path, so
-// it's like `C:` or `\\server\share`, or else empty. Its parts follow the volume.
-pub spec data Reading { volume: [u8], is_absolute: Bool, parts: [[u8]] }
+// it's like `C:` or `\\server\share`, or else empty. Its parts follow the volume, from the top if
+// it's anchored.
+pub spec data Reading { volume: [u8], is_anchored: Bool, parts: [[u8]] }
 
 pub spec fn reading(path: [u8], style: Style) -> Reading fails BadRoot {
   if style == :posix { return on_volume("", path, '/') }
@@ -29,7 +30,7 @@ pub spec fn has_drive(path: [u8]) -> Bool {
 }
 
 spec fn on_volume(volume: [u8], rest: [u8], separator: u8) -> Reading {
-  Reading { volume, is_absolute: rest.starts_with([separator]), parts: rest.parts(separator) }
+  Reading { volume, is_anchored: rest.starts_with([separator]), parts: rest.parts(separator) }
 }
 
 // The first part is the server, and the next that isn't empty is the share.
@@ -40,20 +41,21 @@ pub spec fn on_share(parts: [[u8]]) -> Reading fails BadRoot {
   share = rest.first() else fail :incomplete_share
   if not is_name(server) or not is_name(share) { fail :incomplete_share }
   volume = `\\` + server.lower_ascii() + `\` + share.lower_ascii()
-  Reading { volume, is_absolute: true, parts: rest[1..] }
+  Reading { volume, is_anchored: true, parts: rest[1..] }
 }
 
 pub spec fn without_empty_start(parts: [[u8]]) -> [[u8]] {
   if parts.size > 0 and parts[0] == "" { without_empty_start(parts[1..]) } else { parts }
 }
 
-// Whether a path depends on no current folder or drive, as `\a` does on Windows.
-pub spec fn Reading.is_fully_absolute(self, style: Style) -> Bool {
-  @is_absolute and (style == :posix or @volume != "")
+// Whether a path depends on no current folder or drive. On Windows, `\a` is anchored, but isn't
+// absolute.
+pub spec fn Reading.is_absolute(self, style: Style) -> Bool {
+  @is_anchored and (style == :posix or @volume != "")
 }
 
 // Whether a path is relative, and names no drive.
-pub spec fn Reading.is_relative(self) -> Bool { not @is_absolute and @volume == "" }
+pub spec fn Reading.is_relative(self) -> Bool { not @is_anchored and @volume == "" }
 
 pub spec fn opposite(style: Style) -> Style {
   match style {
@@ -65,8 +67,8 @@ pub spec fn opposite(style: Style) -> Style {
 // The clean way to write a path.
 pub spec fn clean_text(path: Reading, style: Style) -> [u8] {
   separator: [u8] = if style == :windows { `\` } else { "/" }
-  root = path.volume + if path.is_absolute { separator } else { "" }
-  steps = walked([], path.parts, path.is_absolute).join(separator)
+  root = path.volume + if path.is_anchored { separator } else { "" }
+  steps = walked([], path.parts, path.is_anchored).join(separator)
   text = root + steps
   if text == "" { return "." }
 
@@ -81,7 +83,7 @@ pub spec fn clean_text(path: Reading, style: Style) -> [u8] {
 // One path after another, with nothing simplified.
 pub spec fn combined(base: Reading, path: Reading) -> Reading {
   if path.volume != "" and path.volume != base.volume { return path }
-  if path.is_absolute { return Reading { ..path, volume: base.volume } }
+  if path.is_anchored { return Reading { ..path, volume: base.volume } }
   Reading { ..base, parts: base.parts + path.parts }
 }
 
@@ -99,7 +101,7 @@ pub spec fn Shell.folder_on(self, volume: [u8]) -> [[u8]] {
 
 pub spec fn Shell.destination(self, path: Reading) -> Place {
   volume = if path.volume == "" { @volume } else { path.volume }
-  start = if path.is_absolute { [] } else { @folder_on(volume) }
+  start = if path.is_anchored { [] } else { @folder_on(volume) }
   Place { volume, names: followed(start, path.parts) }
 }
 
@@ -230,7 +232,7 @@ pub spec fn folder_of(pair: (Text, Text), style: Style) -> Place {
 // What's wrong with a pair that follows the `earlier` ones, if anything is.
 pub spec fn pair_problem(earlier: [(Text, Text)], pair: (Text, Text)) -> PairProblem? {
   windows = reading(pair.0, :windows) catch problem { return :malformed(problem) }
-  if not windows.is_fully_absolute(:windows) or not pair.1.starts_with("/") { return :not_absolute }
+  if not windows.is_absolute(:windows) or not pair.1.starts_with("/") { return :not_absolute }
   is_repeated = any other in earlier {
     folder_of(other, :windows) == folder_of(pair, :windows)
       or folder_of(other, :posix) == folder_of(pair, :posix)

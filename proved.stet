@@ -57,7 +57,7 @@ pub proof fn cleaned_path_leads_to_same_place(path: Str, style: Style, shell: Sh
   spec given = reading(path, style)
   spec cleaned = reading(clean(path, style), style)
 
-  claim cleaned.volume == given.volume and cleaned.is_absolute == given.is_absolute
+  claim cleaned.volume == given.volume and cleaned.is_anchored == given.is_anchored
   claim shell.destination(cleaned) == shell.destination(given)
 
   parsed = CleanPath.parse(path, style)
@@ -102,7 +102,7 @@ pub proof fn join_leads_to_same_place(base: Str, path: Str, style: Style, shell:
   spec is_drive_unknown = first.volume == ""
     and second.volume == shell.volume
     and second.volume != ""
-    and not second.is_absolute
+    and not second.is_anchored
 
   claim if not is_drive_unknown {
     shell.destination(reading(join(base, path, style), style))
@@ -116,7 +116,7 @@ pub proof fn join_leads_to_same_place(base: Str, path: Str, style: Style, shell:
   same_destination(from.joined(to), combined(first, second), shell)
   same_destination(from.joined(to), reading(join(base, path, style), style), shell)
   follow_in_two(
-    if first.is_absolute { [] } else { shell.folder_on(shell.destination(first).volume) },
+    if first.is_anchored { [] } else { shell.folder_on(shell.destination(first).volume) },
     first.parts,
     second.parts,
   )
@@ -304,7 +304,7 @@ pub proof fn what_translate_returns_without_a_pair(map: PathMap, path: Str, styl
 
   claim if reading(path, style) returns given
       and not given.is_relative()
-      and not given.is_fully_absolute(style) {
+      and not given.is_absolute(style) {
     translate(map, path, style) fails NoTranslation.needs_current_folder
   }
 
@@ -327,7 +327,7 @@ pub proof fn what_translate_returns_without_a_pair(map: PathMap, path: Str, styl
 
 pub proof fn uncovered_path_is_refused(pairs: [(Text, Text)], path: Str, style: Style) {
   require path_map(pairs) succeeds, reading(path, style) succeeds
-  require reading(path, style).is_fully_absolute(style)
+  require reading(path, style).is_absolute(style)
   require every pair in pairs {
     not folder_of(pair, style).covers(reading(path, style).place())
   }
@@ -345,7 +345,7 @@ pub proof fn what_translate_returns_by_a_pair(
   style: Style,
 ) {
   require path_map(pairs) succeeds, reading(path, style) succeeds
-  require reading(path, style).is_fully_absolute(style)
+  require reading(path, style).is_absolute(style)
 
   spec map = path_map(pairs)
   spec other = opposite(style)
@@ -368,7 +368,7 @@ pub proof fn what_translate_returns_by_a_pair(
     translate(map, path, style) fails NoTranslation.unportable_name(name) and name == names[at]
   } else {
     translate(map, path, style) == clean_text(
-      Reading { volume: answer.volume, is_absolute: true, parts: answer.names },
+      Reading { volume: answer.volume, is_anchored: true, parts: answer.names },
       other,
     )
   }
@@ -456,11 +456,10 @@ pub proof fn translated_path_is_clean(map: PathMap, path: Str, style: Style) {
   spec given = reading(path, style)
 
   claim clean(answer, other) == answer
-  claim reading(answer, other).is_fully_absolute(other) == given.is_fully_absolute(style)
+  claim reading(answer, other).is_absolute(other) == given.is_absolute(style)
 
   // Neither is ever something in between, like `\a` or `C:a`.
-  claim given.is_fully_absolute(style)
-    or (given.is_relative() and reading(answer, other).is_relative())
+  claim given.is_absolute(style) or (given.is_relative() and reading(answer, other).is_relative())
 
   answer_reads_back(map, path, style)
 }

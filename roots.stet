@@ -23,7 +23,8 @@ pub data Root { volume: Volume, is_anchored: Bool }
 // The root of a plain relative path.
 pub const current_folder = Root { volume: :unnamed, is_anchored: false }
 
-// Whether a path from this root depends on no current folder or drive, as `\a` does on Windows.
+// Whether a path from this root depends on no current folder or drive. On Windows, `\a` is
+// anchored, but isn't absolute.
 pub fn Root.is_absolute(self, style: Style) -> Bool {
   @is_anchored and (style == :posix or @volume != :unnamed)
 }
@@ -129,7 +130,7 @@ pub spec fn Volume.spelling(self) -> [u8] {
 // Whether a root and the text after it say the same as a path does.
 pub spec fn is_split_of(path: Reading, root: Root, rest: [u8], style: Style) -> Bool {
   root.volume.spelling() == path.volume
-    and root.is_anchored == path.is_absolute
+    and root.is_anchored == path.is_anchored
     and (rest.parts(style.separator) == path.parts or (rest == "" and path.parts == []))
 }
 

@@ -34,7 +34,7 @@ proof fn empty_start_has_no_name(parts: [[u8]]) {
 spec fn as_reading(path: CleanPath) -> Reading {
   Reading {
     volume: path.root.volume.spelling(),
-    is_absolute: path.root.is_anchored,
+    is_anchored: path.root.is_anchored,
     parts: path.steps,
   }
 }
@@ -44,8 +44,8 @@ proof fn same_destination(simplified: CleanPath, path: Reading, shell: Shell) {
   claim shell.destination(as_reading(simplified)) == shell.destination(path)
 
   volume = shell.destination(path).volume
-  start = if path.is_absolute { [] } else { shell.folder_on(volume) }
-  walk_leads_to_same_folder(start, [], path.parts, path.is_absolute)
+  start = if path.is_anchored { [] } else { shell.folder_on(volume) }
+  walk_leads_to_same_folder(start, [], path.parts, path.is_anchored)
 }
 
 // Simplifying some parts onto the end of `steps` doesn't change where they lead.
@@ -86,7 +86,7 @@ proof fn joining_simplifies(
   claim base.joined(path).simplifies(combined(first, second))
   claim base.joined(path).suits(style)
 
-  is_anchored = first.is_absolute
+  is_anchored = first.is_anchored
   walks.walk_in_two([], first.parts, second.parts, is_anchored)
   walks.walk_simplified(base.steps, second.parts, is_anchored)
   walks.walk_adds_no_byte(base.steps, path.steps, is_anchored, '/')
