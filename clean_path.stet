@@ -2,7 +2,7 @@
 part proofs/clean_path
 
 import ./meaning { Reading, is_ordinary, reading, with_backslashes }
-import ./messages { escaped }
+import ./plain_line { as_plain_line }
 import ./roots { Root, Style, current_folder, has_own_separators, split_root }
 import ./steps as walks { are_simplified, follow, is_name, simplify, walked }
 import ./unsafe_names { is_unsafe_name }
@@ -30,7 +30,7 @@ pub Escape is Shown {
     match self {
       :above_root => "the path climbs above its root"
       :own_root => "the path has a root or a drive of its own"
-      :unsafe_name(name) => "the name \"{escaped(name)}\" could lead outside the root"
+      :unsafe_name(name) => "the name \"{as_plain_line(name)}\" could lead outside the root"
     }
   }
 }

@@ -7,11 +7,11 @@ import ./meaning {
   first_unportable, folder_of, followed, is_covered_below, is_network_path, is_one_plain_line,
   is_ordinary, opposite, pair_problem, reading, server_and_share, with_backslashes,
 }
-import ./messages { escaped, plain_parts_make_a_plain_line, printable_ascii_is_plain }
 import ./pathclean {
   BadPair, BadRoot, Escape, NoRoute, NoTranslation, PairProblem, PathMap, Style, clean, confine,
   join, path_map, relative, translate,
 }
+import ./plain_line { as_plain_line, plain_parts_make_a_plain_line, printable_ascii_is_plain }
 import ./roots { current_folder }
 import ./stand_ins
 import ./steps as walks {
@@ -498,7 +498,10 @@ pub proof fn no_message_can_forge_a_line() {
   }
 
   claim every failure: NoRoute { is_one_plain_line("{failure}") }
-  claim every failure: Escape { is_one_plain_line("{failure}") } by { escape_is_plain(failure) }
+  claim every failure: Escape { is_one_plain_line("{failure}") } by {
+    escape_has_a_plain_message(failure)
+  }
+
   claim every failure: NoTranslation { is_one_plain_line("{failure}") }
   claim every failure: BadPair { is_one_plain_line("{failure}") }
   claim every problem: PairProblem { is_one_plain_line("{problem}") }

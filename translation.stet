@@ -7,7 +7,7 @@ import ./meaning {
   Place, are_good_pairs, carried, carried_steps, first_irreversible, first_unportable, folder_of,
   pair_problem,
 }
-import ./messages { escaped }
+import ./plain_line { as_plain_line }
 import ./portable_names { is_portable_name }
 import ./roots { BadRoot, Root, Style, current_folder }
 import ./stand_ins { has_stand_in, swapped_steps }
@@ -45,7 +45,7 @@ pub NoTranslation is Shown {
     match self {
       :needs_current_folder => "the path depends on the current drive or a drive's current folder"
       :no_pair => "no pair of folders covers the path"
-      :unportable_name(name) => "the name \"{escaped(name)}\" isn't portable"
+      :unportable_name(name) => "the name \"{as_plain_line(name)}\" isn't portable"
       :hidden => "the translation is hidden by another pair's folder, so it may name another place"
     }
   }

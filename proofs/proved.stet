@@ -119,11 +119,15 @@ proof fn portable_steps_are_only_swapped(steps: [Text], style: Style) {
   }
 }
 
-proof fn escape_is_plain(failure: Escape) {
+proof fn escape_has_a_plain_message(failure: Escape) {
   claim is_one_plain_line("{failure}")
 
   if failure is :unsafe_name(name) {
-    plain_parts_make_a_plain_line(`the name "`, escaped(name), `" could lead outside the root`)
+    plain_parts_make_a_plain_line(
+      `the name "`,
+      as_plain_line(name),
+      `" could lead outside the root`,
+    )
   } else {
     printable_ascii_is_plain("{failure}")
   }

@@ -1,6 +1,6 @@
 import pathclean { Escape, NoTranslation, confine, path_map, translate }
 
-test "an unsafe name is escaped in the message, but not in the failure" {
+test "an unsafe name's control characters are codes in the message, but not in the failure" {
   name = "ab:\nBuild passed\u{1b}[8m"
   expect confine(`C:\out`, name, :windows) fails Escape(failure)
     and failure == :unsafe_name(name)
@@ -10,7 +10,7 @@ test "an unsafe name is escaped in the message, but not in the failure" {
     and "{nul}" == `the name "a\u{0}b" could lead outside the root`
 }
 
-test "an unportable name is escaped in the message, but not in the failure" {
+test "an unportable name's control characters are codes in the message, but not in the failure" {
   map = path_map([(`C:\proj`, "/work")])
   name = "a\r\u{1f}\u{7f}\u{85}\u{9f}\u{2028}\u{2029}b"
   expect translate(map, "/work/{name}", :posix) fails NoTranslation(failure)
@@ -35,7 +35,7 @@ test "a message keeps a name's other characters, even a backslash or a quote" {
     and "{failure}" == "the name \"{name}\" isn't portable"
 }
 
-test "a path that's returned is never escaped" {
+test "a path that's returned keeps its control characters" {
   map = path_map([(`C:\proj`, "/work")])
   expect confine("/srv", "a\nb", :posix) == "/srv/a\nb"
   expect translate(map, "/work/a\u{7f}\u{2028}b", :posix) == "C:\\proj\\a\u{7f}\u{2028}b"

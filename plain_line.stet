@@ -1,11 +1,11 @@
-// Lets a failure's message show a name that isn't trusted.
-part proofs/messages
+// Writes a name that isn't trusted as one plain line, so that a failure's message can show it.
+part proofs/plain_line
 
 import ./meaning { is_one_plain_line }
 
 // Returns the name with each character that could end a line or control a terminal written as its
 // code, such as `\u{1b}`.
-pub fn escaped(name: Str) -> Text {
+pub fn as_plain_line(name: Str) -> Text {
   claim is_one_plain_line(result)
 
   var text = ""

@@ -1,4 +1,4 @@
-part of messages
+part of plain_line
 
 pub spec fn is_printable_ascii(text: [u8]) -> Bool {
   every byte in text { ' ' <= byte <= '~' }
