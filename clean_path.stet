@@ -1,11 +1,11 @@
 // A path that has been taken apart and simplified.
 part proofs/clean_path
 
-import ./meaning { Reading, is_ordinary, reading, with_backslashes }
+import ./meaning { Reading, is_name, is_ordinary, reading, walked, with_backslashes }
 import ./plain_line { as_plain_line }
 import ./roots { Root, Style, current_folder, has_own_separators, split_root }
-import ./steps as walks { are_simplified, follow, is_name, simplify, walked }
 import ./unsafe_names { is_unsafe_name }
+import ./walks { are_simplified, follow, simplify }
 
 pub type CleanPath { pub readonly root: Root, pub readonly steps: List<Text> }
   claim are_simplified(@steps, @root.is_anchored)

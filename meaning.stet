@@ -1,7 +1,6 @@
 // Says what a path's text means, in the terms that the claims use. None of this is compiled. It
 // calls none of the package's code, and has to stay that way, so that one slip can't change both.
 import ./roots { BadRoot, Style }
-import ./steps { is_name, walked }
 import ./translation { PairProblem }
 
 // A path as it was given, with nothing simplified. Its volume is spelled as in a clean path, so
@@ -62,6 +61,33 @@ pub spec fn opposite(style: Style) -> Style {
     :posix => :windows
     :windows => :posix
   }
+}
+
+// Whether a part of a path names a file or a folder.
+pub spec fn is_name(part: [u8]) -> Bool { part != "" and part != "." and part != ".." }
+
+// The steps that are left after following one more part.
+pub spec fn stepped(steps: [[u8]], part: [u8], is_anchored: Bool) -> [[u8]] {
+  if is_name(part) { return steps + [part] }
+  if part != ".." { return steps }
+  if steps.size > 0 and steps[steps.size - 1] != ".." { return steps[..steps.size - 1] }
+  if is_anchored { steps } else { steps + [part] }
+}
+
+// The steps that are left after following each of `parts` from `start`.
+pub spec fn walked(start: [[u8]], parts: [[u8]], is_anchored: Bool) -> [[u8]] {
+  last = parts.last() else return start
+  stepped(walked(start, parts[..parts.size - 1], is_anchored), last, is_anchored)
+}
+
+// How far below its start a path ends.
+pub spec fn depth(parts: [[u8]]) -> Int {
+  parts.count(part => is_name(part)) - parts.count(part => part == "..")
+}
+
+// Whether a path is above its start at any point along the way.
+pub spec fn climbs(parts: [[u8]]) -> Bool {
+  any done in 0..=parts.size { depth(parts[..done]) < 0 }
 }
 
 // The clean way to write a path.

@@ -3,9 +3,10 @@ part proofs/proved
 
 import ./clean_path { CleanPath, reads_back, with_own_separators }
 import ./meaning {
-  Place, Reading, Shell, are_good_pairs, carried_steps, clean_text, combined, first_irreversible,
-  first_unportable, folder_of, followed, is_covered_below, is_network_path, is_one_plain_line,
-  is_ordinary, opposite, pair_problem, reading, server_and_share, with_backslashes,
+  Place, Reading, Shell, are_good_pairs, carried_steps, clean_text, climbs, combined,
+  first_irreversible, first_unportable, folder_of, followed, is_covered_below, is_name,
+  is_network_path, is_one_plain_line, is_ordinary, opposite, pair_problem, reading,
+  server_and_share, walked, with_backslashes,
 }
 import ./pathclean {
   BadPair, BadRoot, Escape, NoRoute, NoTranslation, PairProblem, PathMap, Style, clean, confine,
@@ -14,10 +15,8 @@ import ./pathclean {
 import ./plain_line { as_plain_line, plain_parts_make_a_plain_line, printable_ascii_is_plain }
 import ./roots { current_folder }
 import ./stand_ins
-import ./steps as walks {
-  are_simplified, climb_stays_visible, climbs, is_name, walk_stays_simplified, walked,
-}
 import ./translation { absolute_path_uses_pair, lookup_matches_pairs, translation_is_undone }
+import ./walks { are_simplified, climb_stays_visible, walk_stays_simplified }
 
 pub proof fn only_network_and_device_paths_can_be_malformed(path: Str, style: Style) {
   spec text = with_own_separators(path, style)

@@ -1,9 +1,8 @@
 // Swaps the characters that a Windows name can't have with the stand-ins that it has instead.
 part proofs/stand_ins
 
-import ./meaning { carried, carried_code, carried_steps, holds_stand_in }
+import ./meaning { carried, carried_code, carried_steps, holds_stand_in, is_name }
 import ./roots { Style }
-import ./steps { is_name }
 
 // A stand-in's code is this plus its character's.
 const offset = 0xf000

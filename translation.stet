@@ -11,7 +11,7 @@ import ./plain_line { as_plain_line }
 import ./portable_names { is_portable_name }
 import ./roots { BadRoot, Root, Style, current_folder }
 import ./stand_ins { has_stand_in, swapped_steps }
-import ./steps { are_simplified }
+import ./walks { are_simplified }
 
 // A pair's two folders have the same place in their lists.
 pub type PathMap { windows: Folders, posix: Folders }

@@ -1,4 +1,4 @@
-part of steps
+part of walks
 
 pub proof fn walk_stays_simplified(start: [[u8]], parts: [[u8]], is_anchored: Bool) {
   require are_simplified(start, is_anchored)

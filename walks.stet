@@ -1,5 +1,7 @@
-// Simplifies the steps that follow a path's root.
-part proofs/steps
+// Simplifies the steps that follow a path's root, by walking them one at a time.
+part proofs/walks
+
+import ./meaning { climbs, depth, is_name, stepped, walked }
 
 // Returns the steps that are left of a text that has no root.
 pub fn simplify(text: Str, separator: Ascii, is_anchored: Bool) -> List<Text> {
@@ -44,37 +46,10 @@ fn take_step(edit steps: List<Text>, part: Str, is_anchored: Bool) {
   }
 }
 
-// The claims are written in terms of these definitions, which are never compiled.
-
-pub spec fn is_name(part: [u8]) -> Bool { part != "" and part != "." and part != ".." }
-
 // Each step is a name or "..". Any ".." comes before the names, and an anchored path has none.
 pub spec fn are_simplified(steps: [[u8]], is_anchored: Bool) -> Bool {
   every i in 0..steps.size {
     is_name(steps[i])
       or (steps[i] == ".." and not is_anchored and every j in 0..i { steps[j] == ".." })
   }
-}
-
-pub spec fn stepped(steps: [[u8]], part: [u8], is_anchored: Bool) -> [[u8]] {
-  if is_name(part) { return steps + [part] }
-  if part != ".." { return steps }
-  if steps.size > 0 and steps[steps.size - 1] != ".." { return steps[..steps.size - 1] }
-  if is_anchored { steps } else { steps + [part] }
-}
-
-// The steps that are left after following each of `parts` from `start`.
-pub spec fn walked(start: [[u8]], parts: [[u8]], is_anchored: Bool) -> [[u8]] {
-  last = parts.last() else return start
-  stepped(walked(start, parts[..parts.size - 1], is_anchored), last, is_anchored)
-}
-
-// How far below its start a path ends.
-pub spec fn depth(parts: [[u8]]) -> Int {
-  parts.count(part => is_name(part)) - parts.count(part => part == "..")
-}
-
-// Whether a path is above its start at any point along the way.
-pub spec fn climbs(parts: [[u8]]) -> Bool {
-  any done in 0..=parts.size { depth(parts[..done]) < 0 }
 }
