@@ -46,7 +46,7 @@ pub proof fn malformed_path_is_reported(first: Str, second: Str, style: Style) {
 pub proof fn what_clean_returns(path: Str, style: Style) {
   claim if reading(path, style) returns given { clean(path, style) == clean_text(given, style) }
 
-  prove "{Char(style.separator)}".bytes == [style.separator]
+  roots.separator_is_one_byte(style)
 }
 
 // This holds wherever the shell starts, and doesn't depend on the rules for simplifying.
@@ -82,7 +82,7 @@ pub proof fn what_join_returns(base: Str, path: Str, style: Style) {
     join(base, path, style) fails problem
   }
 
-  prove "{Char(style.separator)}".bytes == [style.separator]
+  roots.separator_is_one_byte(style)
 
   if CleanPath.parse(base, style) returns from and CleanPath.parse(path, style) returns to {
     joining_simplifies(from, to, reading(base, style), reading(path, style), style)
@@ -375,7 +375,7 @@ pub proof fn what_translate_returns_by_a_pair(
   parsed = CleanPath.parse(path, style)
   if pairs.find(pair) is some(at) { absolute_path_uses_pair(map, pairs, parsed, style, at) }
   if map.translated(parsed, style) returns moved { walks.walk_down([], moved.steps, true) }
-  prove "{Char(other.separator)}".bytes == [other.separator]
+  roots.separator_is_one_byte(other)
 }
 
 // Whether some names have crossed from `style` unharmed. This doesn't depend on how the swap is

@@ -18,7 +18,7 @@ pub proof fn reads_back(path: CleanPath, style: Style) {
   separator = style.separator
   is_anchored = path.root.is_anchored
   joined = path.steps.join("{Char(separator)}")
-  prove "{Char(separator)}".bytes == [separator]
+  roots.separator_is_one_byte(style)
   if style == :windows { walks.joined_lacks(path.steps, separator, '/') }
   walks.steps_read_back(path.steps, separator, is_anchored)
   roots.root_reads_back(path.root, joined, style)

@@ -47,3 +47,9 @@ pub proof fn share_reads_back(volume: [u8], server: [u8], share: [u8]) {
   require volume == `\\` + server + `\` + share, not server.has('\\')
   claim volume[2..].cut('\\') == (server, some(share))
 }
+
+// The code joins steps with the separator as a text, and meaning.stet joins them with its byte. The
+// prover doesn't see by itself that those are the same, so a proof about a written path needs this.
+pub proof fn separator_is_one_byte(style: Style) {
+  claim "{Char(style.separator)}".bytes == [style.separator]
+}
