@@ -283,6 +283,34 @@ pub spec fn is_covered_below(
   }
 }
 
+// Whether some names have crossed from `style` unharmed. This doesn't depend on how the swap is
+// defined, or on which names are refused.
+pub spec fn are_only_swapped(names: [[u8]], answer: [[u8]], style: Style) -> Bool {
+  answer.size == names.size and every at, name in names { is_only_swapped(name, answer[at], style) }
+}
+
+pub spec fn is_only_swapped(name: [u8], answer: [u8], style: Style) -> Bool {
+  seven = `"*:<>?|`.bytes
+  (posix, windows) = if style == :posix { (name, answer) } else { (answer, name) }
+  posix_codes = utf8_chars(posix)
+  windows_codes = utf8_chars(windows)
+
+  (every byte in seven { not windows.has(byte) })
+    and posix_codes.size == windows_codes.size
+    and every at, code in posix_codes {
+      windows_codes[at] == code
+        or (windows_codes[at] == 0xf000 + code and any byte in seven { Int(byte) == code })
+    }
+}
+
+// Whether none of these names stands for a byte that isn't UTF-8. This doesn't use
+// `holds_raw_byte`, which defines the names that are refused, so that one slip can't change both.
+pub spec fn have_no_raw_bytes(names: [[u8]]) -> Bool {
+  every name in names {
+    every code in utf8_chars(name) { code < 0x10_fe80 or code > 0x10_feff }
+  }
+}
+
 // Whether printing this text can neither start a new line nor control a terminal.
 pub spec fn is_one_plain_line(text: [u8]) -> Bool {
   every code in utf8_chars(text) {

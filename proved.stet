@@ -3,10 +3,10 @@ part proofs/proved
 
 import ./clean_path { CleanPath, reads_back, with_own_separators }
 import ./meaning {
-  Place, Reading, Shell, are_good_pairs, carried_steps, clean_text, climbs, combined,
-  first_irreversible, first_unportable, folder_of, followed, is_covered_below, is_name,
-  is_network_path, is_one_plain_line, is_ordinary, opposite, pair_problem, reading,
-  server_and_share, walked, with_backslashes,
+  Place, Reading, Shell, are_good_pairs, are_only_swapped, carried_steps, clean_text, climbs,
+  combined, first_irreversible, first_unportable, folder_of, followed, have_no_raw_bytes,
+  is_covered_below, is_name, is_network_path, is_one_plain_line, is_only_swapped, is_ordinary,
+  opposite, pair_problem, reading, server_and_share, walked, with_backslashes,
 }
 import ./pathclean {
   BadPair, BadRoot, Escape, NoRoute, NoTranslation, PairProblem, PathMap, Style, clean, confine,
@@ -378,28 +378,6 @@ pub proof fn what_translate_returns_by_a_pair(
   roots.separator_is_one_byte(other)
 }
 
-// Whether some names have crossed from `style` unharmed. This doesn't depend on how the swap is
-// defined, or on which names are refused.
-spec fn are_only_swapped(names: [[u8]], answer: [[u8]], style: Style) -> Bool {
-  answer.size == names.size and every at, name in names { is_only_swapped(name, answer[at], style) }
-}
-
-spec fn is_only_swapped(name: [u8], answer: [u8], style: Style) -> Bool {
-  seven = `"*:<>?|`.bytes
-  (posix, windows) = if style == :posix { (name, answer) } else { (answer, name) }
-  posix_codes = utf8_chars(posix)
-  windows_codes = utf8_chars(windows)
-
-  // A byte that isn't UTF-8 can't cross at all, since no text says what the other side calls it.
-  (every code in posix_codes + windows_codes { code < 0x10_fe80 or code > 0x10_feff })
-    and (every byte in seven { not windows.has(byte) })
-    and posix_codes.size == windows_codes.size
-    and every at, code in posix_codes {
-      windows_codes[at] == code
-        or (windows_codes[at] == 0xf000 + code and any byte in seven { Int(byte) == code })
-    }
-}
-
 pub proof fn relative_path_is_only_swapped(map: PathMap, path: Str, style: Style) {
   require translate(map, path, style) succeeds, reading(path, style).is_relative()
 
@@ -411,7 +389,8 @@ pub proof fn relative_path_is_only_swapped(map: PathMap, path: Str, style: Style
   portable_steps_are_only_swapped(CleanPath.parse(path, style).steps, style)
 }
 
-// The answer is one pair's folder as it is, and then the names that followed its other folder.
+// The answer is the deepest covering pair's other folder as it is, and then the names that
+// followed.
 pub proof fn absolute_path_is_only_swapped(pairs: [(Text, Text)], path: Str, style: Style) {
   require path_map(pairs) succeeds, translate(path_map(pairs), path, style) succeeds
   require not reading(path, style).is_relative()
@@ -425,6 +404,7 @@ pub proof fn absolute_path_is_only_swapped(pairs: [(Text, Text)], path: Str, sty
     from = folder_of(pair, style)
     to = folder_of(pair, other)
     from.covers(given)
+      and not is_covered_below(pairs, given, from.names.size, style)
       and to.covers(answer)
       and are_only_swapped(given.names[from.names.size..], answer.names[to.names.size..], style)
   }
@@ -434,9 +414,55 @@ pub proof fn absolute_path_is_only_swapped(pairs: [(Text, Text)], path: Str, sty
   translation.answer_comes_from_a_pair(map, pairs, parsed, style)
   prove given == translation.place_of(parsed)
   prove answer == translation.place_of(map.translated(parsed, style))
-  if pairs.find_where(pair => translation.is_carried_by(pair, given, answer, style)) is some(at) {
+  if pairs.find_where(pair => translation.is_carried_by(pairs, pair, given, answer, style))
+      is some(at) {
     portable_steps_are_only_swapped(parsed.steps[folder_of(pairs[at], style).names.size..], style)
   }
+}
+
+// A byte that isn't UTF-8 can't cross at all, since no text says what the other side calls it.
+pub proof fn relative_path_carries_no_raw_byte(map: PathMap, path: Str, style: Style) {
+  require translate(map, path, style) succeeds, reading(path, style).is_relative()
+
+  spec given = reading(path, style)
+  spec answer = reading(translate(map, path, style), opposite(style))
+  claim have_no_raw_bytes(walked([], given.parts, false))
+  claim have_no_raw_bytes(walked([], answer.parts, false))
+
+  answer_reads_back(map, path, style)
+  portable_steps_have_no_raw_bytes(CleanPath.parse(path, style).steps, style)
+}
+
+// Only the pair's own folders may have such a byte.
+pub proof fn absolute_path_carries_no_raw_byte(
+  pairs: [(Text, Text)],
+  pair: (Text, Text),
+  path: Str,
+  style: Style,
+) {
+  require path_map(pairs) succeeds, translate(path_map(pairs), path, style) succeeds
+  require not reading(path, style).is_relative()
+
+  spec map = path_map(pairs)
+  spec other = opposite(style)
+  spec given = reading(path, style).place()
+  spec answer = reading(translate(map, path, style), other).place()
+  spec from = folder_of(pair, style)
+  spec to = folder_of(pair, other)
+
+  // The pair is the deepest that covers the path.
+  require pairs.has(pair), from.covers(given)
+  require not is_covered_below(pairs, given, from.names.size, style)
+
+  claim have_no_raw_bytes(given.names[from.names.size..])
+  claim to.covers(answer) and have_no_raw_bytes(answer.names[to.names.size..])
+
+  answer_reads_back(map, path, style)
+  parsed = CleanPath.parse(path, style)
+  prove given == translation.place_of(parsed)
+  prove answer == translation.place_of(map.translated(parsed, style))
+  if pairs.find(pair) is some(at) { absolute_path_uses_pair(map, pairs, parsed, style, at) }
+  portable_steps_have_no_raw_bytes(parsed.steps[from.names.size..], style)
 }
 
 pub proof fn translating_back_gives_the_original(map: PathMap, path: Str, style: Style) {

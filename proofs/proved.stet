@@ -119,6 +119,17 @@ proof fn portable_steps_are_only_swapped(steps: [Text], style: Style) {
   }
 }
 
+proof fn portable_steps_have_no_raw_bytes(steps: [Text], style: Style) {
+  require first_unportable(steps, style) is none
+  claim have_no_raw_bytes(steps) and have_no_raw_bytes(carried_steps(steps, style))
+
+  prove every step in steps {
+    not meaning.holds_raw_byte(step) and not meaning.holds_raw_byte(meaning.carried(step, style))
+  } by {
+    stand_ins.swap_is_one_for_one(step, style)
+  }
+}
+
 proof fn escape_has_a_plain_message(failure: Escape) {
   claim is_one_plain_line("{failure}")
 

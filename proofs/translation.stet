@@ -135,16 +135,26 @@ pub proof fn answer_comes_from_a_pair(
   path: CleanPath,
   style: Style,
 ) {
-  require map.is_made_of(pairs), path.root != current_folder, map.translated(path, style) succeeds
+  require map.is_made_of(pairs), path.suits(style), path.root != current_folder
+  require map.translated(path, style) succeeds
 
   spec answer = place_of(map.translated(path, style))
-  claim any pair in pairs { is_carried_by(pair, place_of(path), answer, style) }
+  claim any pair in pairs { is_carried_by(pairs, pair, place_of(path), answer, style) }
+
+  lookup_matches_pairs(map, pairs, path, style)
 }
 
-pub spec fn is_carried_by(pair: (Text, Text), given: Place, answer: Place, style: Style) -> Bool {
+pub spec fn is_carried_by(
+  pairs: [(Text, Text)],
+  pair: (Text, Text),
+  given: Place,
+  answer: Place,
+  style: Style,
+) -> Bool {
   from = folder_of(pair, style)
   to = folder_of(pair, style.other())
   if not from.covers(given) { return false }
+  if meaning.is_covered_below(pairs, given, from.names.size, style) { return false }
   names = given.names[from.names.size..]
   first_unportable(names, style) is none
     and answer == Place { volume: to.volume, names: to.names + carried_steps(names, style) }
