@@ -1,4 +1,9 @@
-// The laws of the package's public calls. This file is only here for its proofs.
+// The laws of the package's public calls, in a section for each. This file is only here for its
+// proofs. meaning.stet defines the laws' terms, and proofs/proved.stet has their lemmas.
+//
+// A law that keeps one of NOTES.md's rules has that rule's number at the start of its comment, so
+// search for it, as in "Rule 5". The other laws say what a call returns and when it fails. Rule 13
+// is about a caller's release, so it has no law, and test/callers.sh tests it.
 part proofs/proved
 
 import ./clean_path { CleanPath, reads_back, with_own_separators }
@@ -17,6 +22,8 @@ import ./roots { current_folder }
 import ./stand_ins
 import ./translation { absolute_path_uses_pair, lookup_matches_pairs, translation_is_undone }
 import ./walks { are_simplified, climb_stays_visible, walk_stays_simplified }
+
+// --- Malformed paths -----------------------------------------------------------------------------
 
 pub proof fn only_network_and_device_paths_can_be_malformed(path: Str, style: Style) {
   spec text = with_own_separators(path, style)
@@ -43,31 +50,12 @@ pub proof fn malformed_path_is_reported(first: Str, second: Str, style: Style) {
   }
 }
 
+// --- clean and join (rules 1 and 2) --------------------------------------------------------------
+
 pub proof fn what_clean_returns(path: Str, style: Style) {
   claim if reading(path, style) returns given { clean(path, style) == clean_text(given, style) }
 
   roots.separator_is_one_byte(style)
-}
-
-// This holds wherever the shell starts, and doesn't depend on the rules for simplifying.
-pub proof fn cleaned_path_leads_to_same_place(path: Str, style: Style, shell: Shell) {
-  require clean(path, style) succeeds
-
-  spec given = reading(path, style)
-  spec cleaned = reading(clean(path, style), style)
-
-  claim cleaned.volume == given.volume and cleaned.is_anchored == given.is_anchored
-  claim shell.destination(cleaned) == shell.destination(given)
-
-  parsed = CleanPath.parse(path, style)
-  reads_back(parsed, style)
-  same_destination(parsed, cleaned, shell)
-}
-
-pub proof fn cleaning_twice_changes_nothing(path: Str, style: Style) {
-  claim if clean(path, style) returns cleaned { clean(cleaned, style) == cleaned }
-
-  if CleanPath.parse(path, style) returns parsed { reads_back(parsed, style) }
 }
 
 pub proof fn what_join_returns(base: Str, path: Str, style: Style) {
@@ -90,7 +78,23 @@ pub proof fn what_join_returns(base: Str, path: Str, style: Style) {
   }
 }
 
-// A join leads where a shell gets to by following one path and then the other.
+// Rule 1, for `clean`. This holds wherever the shell starts, and doesn't depend on the rules for
+// simplifying.
+pub proof fn cleaned_path_leads_to_same_place(path: Str, style: Style, shell: Shell) {
+  require clean(path, style) succeeds
+
+  spec given = reading(path, style)
+  spec cleaned = reading(clean(path, style), style)
+
+  claim cleaned.volume == given.volume and cleaned.is_anchored == given.is_anchored
+  claim shell.destination(cleaned) == shell.destination(given)
+
+  parsed = CleanPath.parse(path, style)
+  reads_back(parsed, style)
+  same_destination(parsed, cleaned, shell)
+}
+
+// Rule 1, for `join`. A join leads where a shell gets to by following one path and then the other.
 pub proof fn join_leads_to_same_place(base: Str, path: Str, style: Style, shell: Shell) {
   require join(base, path, style) succeeds
 
@@ -121,18 +125,31 @@ pub proof fn join_leads_to_same_place(base: Str, path: Str, style: Style, shell:
   )
 }
 
-pub proof fn route_leads_to_target(base: Str, target: Str, style: Style) {
-  claim if relative(base, target, style) returns route {
-    join(base, route, style) == clean(target, style)
+// Rule 2.
+pub proof fn cleaning_twice_changes_nothing(path: Str, style: Style) {
+  claim if clean(path, style) returns cleaned { clean(cleaned, style) == cleaned }
+
+  if CleanPath.parse(path, style) returns parsed { reads_back(parsed, style) }
+}
+
+// --- relative (rules 3 and 4) --------------------------------------------------------------------
+
+pub proof fn when_there_is_a_route(base: Str, target: Str, style: Style) {
+  require CleanPath.parse(base, style) succeeds, CleanPath.parse(target, style) succeeds
+
+  spec from = CleanPath.parse(base, style)
+  spec to = CleanPath.parse(target, style)
+
+  claim if from.root != to.root { relative(base, target, style) fails NoRoute.different_roots }
+
+  // The target has to begin with every ".." that the base does.
+  claim if from.root == to.root {
+    (relative(base, target, style) succeeds)
+      == every i, step in from.steps { step != ".." or (i < to.steps.size and to.steps[i] == "..") }
   }
 
-  // Returning an absolute target as it is would meet the claim above.
-  claim if relative(base, target, style) returns route {
-    CleanPath.parse(route, style).root == current_folder and clean(route, style) == route
-  }
-
-  if CleanPath.parse(base, style) returns from and CleanPath.parse(target, style) returns to {
-    if from.route_to(to) returns route { reads_back(route, style) }
+  claim if from.root == to.root and relative(base, target, style) fails _ {
+    relative(base, target, style) fails NoRoute.unknown_folder
   }
 }
 
@@ -155,26 +172,23 @@ pub proof fn route_is_shortest(base: Str, target: Str, other: Str, style: Style)
   walks.walk_is_long_enough(from.steps, way.steps, from.root.is_anchored)
 }
 
-pub proof fn when_there_is_a_route(base: Str, target: Str, style: Style) {
-  require CleanPath.parse(base, style) succeeds, CleanPath.parse(target, style) succeeds
-
-  spec from = CleanPath.parse(base, style)
-  spec to = CleanPath.parse(target, style)
-
-  claim if from.root != to.root { relative(base, target, style) fails NoRoute.different_roots }
-
-  // The target has to begin with every ".." that the base does.
-  claim if from.root == to.root {
-    (relative(base, target, style) succeeds)
-      == every i, step in from.steps { step != ".." or (i < to.steps.size and to.steps[i] == "..") }
+// Rule 3.
+pub proof fn route_leads_to_target(base: Str, target: Str, style: Style) {
+  claim if relative(base, target, style) returns route {
+    join(base, route, style) == clean(target, style)
   }
 
-  claim if from.root == to.root and relative(base, target, style) fails _ {
-    relative(base, target, style) fails NoRoute.unknown_folder
+  // Returning an absolute target as it is would meet the claim above.
+  claim if relative(base, target, style) returns route {
+    CleanPath.parse(route, style).root == current_folder and clean(route, style) == route
+  }
+
+  if CleanPath.parse(base, style) returns from and CleanPath.parse(target, style) returns to {
+    if from.route_to(to) returns route { reads_back(route, style) }
   }
 }
 
-// This is stated on the text, so that it doesn't depend on how roots are read.
+// Rule 4, for drives. This is stated on the text, so that it doesn't depend on how roots are read.
 pub proof fn different_drives_have_no_route(base: Str, target: Str) {
   require base.size >= 2 and base[0].is_letter() and base[1] == ':'
   require target.size >= 2 and target[0].is_letter() and target[1] == ':'
@@ -182,7 +196,7 @@ pub proof fn different_drives_have_no_route(base: Str, target: Str) {
   claim relative(base, target, :windows) fails NoRoute.different_roots
 }
 
-// This is stated on the text too.
+// Rule 4, for shares. This is stated on the text too.
 pub proof fn different_shares_have_no_route(base: Str, target: Str) {
   require clean(base, :windows) succeeds, clean(target, :windows) succeeds
   require is_network_path(base) or is_network_path(target)
@@ -200,8 +214,10 @@ pub proof fn different_shares_have_no_route(base: Str, target: Str) {
   share_is_first_two_names(target)
 }
 
-// The text that's returned, when it's read again, is the root followed by nothing but ordinary
-// names.
+// --- confine (rules 5 and 6) ---------------------------------------------------------------------
+
+// Rule 5, for the answer's text. When it's read again, it's the root followed by nothing but
+// ordinary names.
 pub proof fn confined_path_is_beneath_root(root: Str, path: Str, style: Style) {
   require confine(root, path, style) succeeds
 
@@ -215,7 +231,8 @@ pub proof fn confined_path_is_beneath_root(root: Str, path: Str, style: Style) {
   reads_back(outer.confined(CleanPath.parse(path, style), style), style)
 }
 
-// A shell that follows the result ends in the root's folder or beneath it, wherever it starts.
+// Rule 5, for where the answer leads. A shell that follows the result ends in the root's folder or
+// beneath it, wherever it starts.
 pub proof fn confined_path_leads_beneath_root(root: Str, path: Str, style: Style, shell: Shell) {
   require confine(root, path, style) succeeds
 
@@ -236,22 +253,7 @@ pub proof fn confined_path_leads_beneath_root(root: Str, path: Str, style: Style
   follow_names(outer.names, to.steps)
 }
 
-// This is stated on the text, so that it doesn't depend on how the path is read or simplified.
-pub proof fn ordinary_path_is_never_refused(root: Str, path: Str, style: Style) {
-  spec parts = if style == :windows { with_backslashes(path).parts('\\') } else { path.parts('/') }
-
-  require clean(root, style) succeeds
-  require path == "" or parts[0] != ""
-  require every part in parts { not is_name(part) or is_ordinary(part, style) }
-  require not climbs(parts)
-
-  claim confine(root, path, style) succeeds
-
-  rooted_path_is_never_confined(root, path, style)
-  climb_stays_visible(parts)
-  walks.walk_adds_no_name(parts, false)
-}
-
+// Rule 5, for a path that climbs. This also gives the order of the refusals.
 pub proof fn when_a_confined_join_is_refused(root: Str, path: Str, style: Style) {
   require CleanPath.parse(root, style) succeeds, CleanPath.parse(path, style) succeeds
 
@@ -273,7 +275,8 @@ pub proof fn when_a_confined_join_is_refused(root: Str, path: Str, style: Style)
   climb_stays_visible(parts)
 }
 
-// This is stated on the text, so that it doesn't depend on how roots are read.
+// Rule 5, for a path with a root of its own. This is stated on the text, so that it doesn't depend
+// on how roots are read.
 pub proof fn rooted_path_is_never_confined(root: Str, path: Str, style: Style) {
   spec has_separator = path.size >= 1 and (path[0] == '/' or path[0] == style.separator)
   spec has_drive = style == :windows and path.size >= 2 and path[0].is_letter() and path[1] == ':'
@@ -284,6 +287,25 @@ pub proof fn rooted_path_is_never_confined(root: Str, path: Str, style: Style) {
     CleanPath.parse(path, style).root == current_folder
   }
 }
+
+// Rule 6. This is stated on the text, so that it doesn't depend on how the path is read or
+// simplified.
+pub proof fn ordinary_path_is_never_refused(root: Str, path: Str, style: Style) {
+  spec parts = if style == :windows { with_backslashes(path).parts('\\') } else { path.parts('/') }
+
+  require clean(root, style) succeeds
+  require path == "" or parts[0] != ""
+  require every part in parts { not is_name(part) or is_ordinary(part, style) }
+  require not climbs(parts)
+
+  claim confine(root, path, style) succeeds
+
+  rooted_path_is_never_confined(root, path, style)
+  climb_stays_visible(parts)
+  walks.walk_adds_no_name(parts, false)
+}
+
+// --- path_map and translate: their exact answers and refusals ------------------------------------
 
 pub proof fn when_a_map_can_be_made(pairs: [(Text, Text)]) {
   claim (path_map(pairs) succeeds) == are_good_pairs(pairs)
@@ -378,6 +400,63 @@ pub proof fn what_translate_returns_by_a_pair(
   roots.separator_is_one_byte(other)
 }
 
+// --- translate: what every answer keeps (rules 7 to 11) ------------------------------------------
+
+// Rule 7.
+pub proof fn translating_back_gives_the_original(map: PathMap, path: Str, style: Style) {
+  claim if translate(map, path, style) returns answer {
+    translate(map, answer, opposite(style)) == clean(path, style)
+  }
+
+  if translate(map, path, style) succeeds { answer_reads_back(map, path, style) }
+}
+
+// Rule 8.
+pub proof fn translated_path_is_clean(map: PathMap, path: Str, style: Style) {
+  require translate(map, path, style) succeeds
+
+  spec answer = translate(map, path, style)
+  spec other = opposite(style)
+  spec given = reading(path, style)
+
+  claim clean(answer, other) == answer
+  claim reading(answer, other).is_absolute(other) == given.is_absolute(style)
+
+  // Neither is ever something in between, like `\a` or `C:a`.
+  claim given.is_absolute(style) or (given.is_relative() and reading(answer, other).is_relative())
+
+  answer_reads_back(map, path, style)
+}
+
+// Rule 9.
+pub proof fn translation_keeps_a_path_confined(
+  map: PathMap,
+  path: Str,
+  style: Style,
+  root: Str,
+  other_root: Str,
+) {
+  spec other = opposite(style)
+
+  require translate(map, path, style) succeeds, reading(path, style).is_relative()
+  require clean(root, style) succeeds, clean(other_root, other) succeeds
+
+  claim (confine(other_root, translate(map, path, style), other) succeeds)
+    == (confine(root, path, style) succeeds)
+
+  answer_reads_back(map, path, style)
+  steps = CleanPath.parse(path, style).steps
+  answer = CleanPath.parse(translate(map, path, style), other).steps
+  stand_ins.swap_keeps_kinds_of_step(steps, style)
+  prove every at, step in steps { is_name(answer[at]) == is_name(step) }
+  prove every step in steps { not is_name(step) or is_ordinary(step, style) } by {
+    portable_name_is_ordinary(step, style)
+  }
+
+  prove every step in answer { not is_name(step) or is_ordinary(step, other) }
+}
+
+// Rule 10, for a relative path.
 pub proof fn relative_path_is_only_swapped(map: PathMap, path: Str, style: Style) {
   require translate(map, path, style) succeeds, reading(path, style).is_relative()
 
@@ -389,8 +468,8 @@ pub proof fn relative_path_is_only_swapped(map: PathMap, path: Str, style: Style
   portable_steps_are_only_swapped(CleanPath.parse(path, style).steps, style)
 }
 
-// The answer is the deepest covering pair's other folder as it is, and then the names that
-// followed.
+// Rule 10, for an absolute path. The answer is the deepest covering pair's other folder as it is,
+// and then the names that followed.
 pub proof fn absolute_path_is_only_swapped(pairs: [(Text, Text)], path: Str, style: Style) {
   require path_map(pairs) succeeds, translate(path_map(pairs), path, style) succeeds
   require not reading(path, style).is_relative()
@@ -420,7 +499,8 @@ pub proof fn absolute_path_is_only_swapped(pairs: [(Text, Text)], path: Str, sty
   }
 }
 
-// A byte that isn't UTF-8 can't cross at all, since no text says what the other side calls it.
+// Rule 11, for a relative path. A byte that isn't UTF-8 can't cross at all, since no text says what
+// the other side calls it.
 pub proof fn relative_path_carries_no_raw_byte(map: PathMap, path: Str, style: Style) {
   require translate(map, path, style) succeeds, reading(path, style).is_relative()
 
@@ -433,7 +513,7 @@ pub proof fn relative_path_carries_no_raw_byte(map: PathMap, path: Str, style: S
   portable_steps_have_no_raw_bytes(CleanPath.parse(path, style).steps, style)
 }
 
-// Only the pair's own folders may have such a byte.
+// Rule 11, for an absolute path. Only the pair's own folders may have such a byte.
 pub proof fn absolute_path_carries_no_raw_byte(
   pairs: [(Text, Text)],
   pair: (Text, Text),
@@ -465,58 +545,9 @@ pub proof fn absolute_path_carries_no_raw_byte(
   portable_steps_have_no_raw_bytes(parsed.steps[from.names.size..], style)
 }
 
-pub proof fn translating_back_gives_the_original(map: PathMap, path: Str, style: Style) {
-  claim if translate(map, path, style) returns answer {
-    translate(map, answer, opposite(style)) == clean(path, style)
-  }
+// --- The failures' messages (rule 12) ------------------------------------------------------------
 
-  if translate(map, path, style) succeeds { answer_reads_back(map, path, style) }
-}
-
-pub proof fn translated_path_is_clean(map: PathMap, path: Str, style: Style) {
-  require translate(map, path, style) succeeds
-
-  spec answer = translate(map, path, style)
-  spec other = opposite(style)
-  spec given = reading(path, style)
-
-  claim clean(answer, other) == answer
-  claim reading(answer, other).is_absolute(other) == given.is_absolute(style)
-
-  // Neither is ever something in between, like `\a` or `C:a`.
-  claim given.is_absolute(style) or (given.is_relative() and reading(answer, other).is_relative())
-
-  answer_reads_back(map, path, style)
-}
-
-pub proof fn translation_keeps_a_path_confined(
-  map: PathMap,
-  path: Str,
-  style: Style,
-  root: Str,
-  other_root: Str,
-) {
-  spec other = opposite(style)
-
-  require translate(map, path, style) succeeds, reading(path, style).is_relative()
-  require clean(root, style) succeeds, clean(other_root, other) succeeds
-
-  claim (confine(other_root, translate(map, path, style), other) succeeds)
-    == (confine(root, path, style) succeeds)
-
-  answer_reads_back(map, path, style)
-  steps = CleanPath.parse(path, style).steps
-  answer = CleanPath.parse(translate(map, path, style), other).steps
-  stand_ins.swap_keeps_kinds_of_step(steps, style)
-  prove every at, step in steps { is_name(answer[at]) == is_name(step) }
-  prove every step in steps { not is_name(step) or is_ordinary(step, style) } by {
-    portable_name_is_ordinary(step, style)
-  }
-
-  prove every step in answer { not is_name(step) or is_ordinary(step, other) }
-}
-
-// This covers every value of each failure's type, even one that no call gives.
+// Rule 12. This covers every value of each failure's type, even one that no call gives.
 pub proof fn no_message_can_forge_a_line() {
   claim every failure: BadRoot { is_one_plain_line("{failure}") } by {
     printable_ascii_is_plain("{failure}")
