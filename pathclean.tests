@@ -266,14 +266,3 @@ test "each call that takes two paths reports the first malformed one" {
     expect confine(first, second, :windows) fails :device_path
   }
 }
-
-test "each failure explains itself" {
-  expect "{BadRoot.incomplete_share}"
-    == "a path that begins with two separators has to name a server and a share"
-  expect "{BadRoot.device_path}" == "Windows device paths aren't supported"
-  expect "{NoRoute.different_roots}" == "the paths have different roots"
-  expect "{NoRoute.unknown_folder}" == "the route would go through a folder that neither path names"
-  expect "{Escape.above_root}" == "the path climbs above its root"
-  expect "{Escape.own_root}" == "the path has a root or a drive of its own"
-  expect "{Escape.unsafe_name("nul")}" == `the name "nul" could lead outside the root`
-}

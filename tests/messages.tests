@@ -1,4 +1,34 @@
-import pathclean { Escape, NoTranslation, confine, path_map, translate }
+// The wording of every failure's message, and how a name is shown in one.
+import pathclean { BadPair, BadRoot, Escape, NoRoute, NoTranslation, confine, translate }
+import ./maps { cache_map, work_map }
+
+test "a malformed root, a missing route and an escape each explain themselves" {
+  expect "{BadRoot.incomplete_share}"
+    == "a path that begins with two separators has to name a server and a share"
+  expect "{BadRoot.device_path}" == "Windows device paths aren't supported"
+  expect "{NoRoute.different_roots}" == "the paths have different roots"
+  expect "{NoRoute.unknown_folder}" == "the route would go through a folder that neither path names"
+  expect "{Escape.above_root}" == "the path climbs above its root"
+  expect "{Escape.own_root}" == "the path has a root or a drive of its own"
+  expect "{Escape.unsafe_name("nul")}" == `the name "nul" could lead outside the root`
+}
+
+test "a bad pair explains itself" {
+  expect "{BadPair { position: 1, reason: :malformed(:device_path) }}"
+    == "pair 1: Windows device paths aren't supported"
+  expect "{BadPair { position: 2, reason: :not_absolute }}" == "pair 2: a folder isn't absolute"
+  expect "{BadPair { position: 30, reason: :repeated_folder }}"
+    == "pair 30: a folder is the same as an earlier pair's"
+}
+
+test "a refused translation explains itself" {
+  expect "{NoTranslation.needs_current_folder}"
+    == "the path depends on the current drive or a drive's current folder"
+  expect "{NoTranslation.no_pair}" == "no pair of folders covers the path"
+  expect "{NoTranslation.unportable_name("a?")}" == `the name "a?" isn't portable`
+  expect "{NoTranslation.hidden}"
+    == "the translation is hidden by another pair's folder, so it may name another place"
+}
 
 test "an unsafe name's control characters are codes in the message, but not in the failure" {
   name = "ab:\nBuild passed\u{1b}[8m"
@@ -11,7 +41,7 @@ test "an unsafe name's control characters are codes in the message, but not in t
 }
 
 test "an unportable name's control characters are codes in the message, but not in the failure" {
-  map = path_map([(`C:\proj`, "/work")])
+  map = work_map()
   name = "a\r\u{1f}\u{7f}\u{85}\u{9f}\u{2028}\u{2029}b"
   expect translate(map, "/work/{name}", :posix) fails NoTranslation(failure)
     and failure == :unportable_name(name)
@@ -19,7 +49,7 @@ test "an unportable name's control characters are codes in the message, but not 
 }
 
 test "a message keeps a stand-in or a raw byte, beside a character that it writes as a code" {
-  map = path_map([(`C:\proj`, "/work"), (`D:\cache`, "/work/cache")])
+  map = cache_map()
   expect translate(map, "/work/a\u{f03a}\u{85}", :posix) fails NoTranslation(from_posix)
     and from_posix == :unportable_name("a\u{f03a}\u{85}")
     and "{from_posix}" == "the name \"a\u{f03a}" + `\u{85}" isn't portable`
@@ -29,14 +59,14 @@ test "a message keeps a stand-in or a raw byte, beside a character that it write
 }
 
 test "a message keeps a name's other characters, even a backslash or a quote" {
-  map = path_map([(`C:\proj`, "/work")])
+  map = work_map()
   name = "é\\\"~ \u{a0}\u{2027}x"
   expect translate(map, "/work/{name}", :posix) fails failure
     and "{failure}" == "the name \"{name}\" isn't portable"
 }
 
 test "a path that's returned keeps its control characters" {
-  map = path_map([(`C:\proj`, "/work")])
+  map = work_map()
   expect confine("/srv", "a\nb", :posix) == "/srv/a\nb"
   expect translate(map, "/work/a\u{7f}\u{2028}b", :posix) == "C:\\proj\\a\u{7f}\u{2028}b"
 }

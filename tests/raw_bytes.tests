@@ -1,8 +1,7 @@
 // A byte that isn't UTF-8 reaches the package as a character from U+10FE80 to U+10FEFF.
-import pathclean { PathMap, Style, clean, confine, join, path_map, relative, translate }
+import pathclean { Style, clean, confine, join, path_map, relative, translate }
 import system
-
-fn work_map() -> PathMap { path_map([(`C:\proj`, "/work")]) }
+import ./maps { work_map }
 
 test "a name that isn't UTF-8 is unportable, in either direction" {
   map = work_map()

@@ -1,6 +1,5 @@
-import pathclean {
-  BadPair, NoTranslation, PairProblem, PathMap, Style, confine, join, path_map, relative, translate,
-}
+import pathclean { BadPair, PairProblem, Style, confine, join, path_map, relative, translate }
+import ./maps { build_map, cache_map }
 
 fn expect_bad_second_pair(windows: Str, posix: Str, reason: PairProblem) {
   // The third pair is bad too, but only the first that's bad is reported.
@@ -37,30 +36,6 @@ test "a map's Windows folders have to be well formed" {
   posix = each("b", "/a", "/b")
   expect_bad_second_pair(`\\host`, posix, :malformed(:incomplete_share))
   expect_bad_second_pair(`\\?\C:\b`, posix, :malformed(:device_path))
-}
-
-test "a bad pair explains itself" {
-  expect "{BadPair { position: 1, reason: :malformed(:device_path) }}"
-    == "pair 1: Windows device paths aren't supported"
-  expect "{BadPair { position: 2, reason: :not_absolute }}" == "pair 2: a folder isn't absolute"
-  expect "{BadPair { position: 30, reason: :repeated_folder }}"
-    == "pair 30: a folder is the same as an earlier pair's"
-}
-
-fn cache_map() -> PathMap {
-  path_map([(`C:\proj`, "/work"), (`D:\cache`, "/work/cache")])
-}
-
-const build_pairs: List<(Text, Text)> = [
-  ("c:/proj/", "/work"),
-  (`D:\cache`, "/work/cache"),
-  (`\\Build\Tools`, "/opt//tools"),
-  (`E:\`, "/mnt/e"),
-]
-
-// A test that calls this runs with the pairs in both orders.
-fn build_map() -> PathMap {
-  path_map(if each(false, true) { build_pairs.reversed() } else { build_pairs })
 }
 
 test "an absolute path gets its pair's other folder" {
@@ -211,13 +186,4 @@ test "the names in a pair's own folders aren't judged" {
   expect translate(map, `C:\logs\a`, :windows) == "/var/12:30/a"
   expect translate(map, `/a\b/c`, :posix) == `C:\aux.\c`
   expect translate(map, `C:\aux.\c`, :windows) == `/a\b/c`
-}
-
-test "a refused translation explains itself" {
-  expect "{NoTranslation.needs_current_folder}"
-    == "the path depends on the current drive or a drive's current folder"
-  expect "{NoTranslation.no_pair}" == "no pair of folders covers the path"
-  expect "{NoTranslation.unportable_name("a?")}" == `the name "a?" isn't portable`
-  expect "{NoTranslation.hidden}"
-    == "the translation is hidden by another pair's folder, so it may name another place"
 }
