@@ -14,16 +14,6 @@ test "the characters on either side of the raw bytes are carried over" {
   expect translate(work_map(), "a\u{10fe7f}\u{10ff00}", each(Style.all)) == "a\u{10fe7f}\u{10ff00}"
 }
 
-test "a name that isn't UTF-8 ranks with one that has a backslash" {
-  map = path_map([(`C:\proj`, "/work"), (`C:\proj\x`, "/x")])
-  expect translate(map, "/work/x/\u{10fee9}", :posix) fails :unportable_name("\u{10fee9}")
-  expect translate(map, "/work/a\u{f03a}/\u{10fee9}/aux", :posix) fails :unportable_name(
-    "\u{10fee9}"
-  )
-  expect translate(map, "/work/aux/\u{10fee9}", :posix) fails :unportable_name("aux")
-  expect translate(map, "/other/\u{10fee9}", :posix) fails :no_pair
-}
-
 test "a name that isn't carried over needn't be UTF-8" {
   map = path_map([(`D:\old`, "/caf\u{10fee9}")])
   expect translate(map, "/caf\u{10fee9}/a", :posix) == `D:\old\a`

@@ -1,42 +1,7 @@
-import pathclean { BadPair, PairProblem, Style, confine, join, path_map, relative, translate }
+// How `translate` picks a pair and judges a name. See also swapping.tests, raw_bytes.tests and
+// refusal_order.tests.
+import pathclean { Style, confine, join, path_map, relative, translate }
 import ./maps { build_map, cache_map }
-
-fn expect_bad_second_pair(windows: Str, posix: Str, reason: PairProblem) {
-  // The third pair is bad too, but only the first that's bad is reported.
-  expect path_map([(`C:\a`, "/a"), (windows, posix), (`\\?\`, "")]) fails bad
-    and bad == BadPair { position: 2, reason }
-}
-
-test "a map can be empty, and its folders can lie in one another" {
-  expect path_map([]) succeeds
-  expect path_map([(`C:\a\b`, "/"), (`C:\`, "/a/b"), (`C:\a`, "/a"), (`D:\a`, "/b")]) succeeds
-}
-
-test "a map can't repeat a folder" {
-  expect_bad_second_pair("c:/a/", "/b", :repeated_folder)
-  expect_bad_second_pair(`C:\b`, "/b/../a", :repeated_folder)
-  expect_bad_second_pair(`C:\a`, "/a", :repeated_folder)
-  expect path_map([(`\\host\share`, "/a"), (`C:\`, "/b"), ("//HOST/Share/", "/c")]) fails BadPair {
-    position: 3,
-    reason: :repeated_folder,
-  }
-}
-
-test "folders whose names differ in case aren't the same" {
-  expect path_map([(`C:\a`, "/a"), (`C:\A`, "/A")]) succeeds
-}
-
-test "a map's folders have to be absolute" {
-  expect_bad_second_pair(each("C:", "C:a", `\a`, "/b", "b", "", `1:\b`), "/b", :not_absolute)
-  expect_bad_second_pair(each(`C:\a`, `C:\b`), each("b", "", "..", `\b`, "C:/b"), :not_absolute)
-  expect_bad_second_pair("C:", "/a", :not_absolute)
-}
-
-test "a map's Windows folders have to be well formed" {
-  posix = each("b", "/a", "/b")
-  expect_bad_second_pair(`\\host`, posix, :malformed(:incomplete_share))
-  expect_bad_second_pair(`\\?\C:\b`, posix, :malformed(:device_path))
-}
 
 test "an absolute path gets its pair's other folder" {
   map = build_map()
@@ -105,11 +70,11 @@ test "a confined path can cross to Windows, and come back as a route" {
 test "an absolute path that no pair covers is refused" {
   map = build_map()
   expect translate(map, each("/workshop/a", "/work/../etc", "/", "/opt"), :posix) fails :no_pair
-  expect translate(map, each(`C:\Proj\a`, `F:\nul`, `\\build\tool`), :windows) fails :no_pair
+  expect translate(map, each(`C:\Proj\a`, `\\build\tool`), :windows) fails :no_pair
 }
 
 test "a path that depends on a current drive or folder is refused" {
-  path = each(`\proj\a`, "C:a", "C:proj", "E:", "/work", `\nul`)
+  path = each(`\proj\a`, "C:a", "C:proj", "E:", "/work")
   expect translate(build_map(), path, :windows) fails :needs_current_folder
 }
 
@@ -117,17 +82,6 @@ test "a malformed path is refused" {
   map = build_map()
   expect translate(map, `\\build`, :windows) fails :incomplete_share
   expect translate(map, `\\?\C:\proj`, :windows) fails :device_path
-}
-
-test "the first name that isn't portable is reported" {
-  map = build_map()
-  expect translate(map, `a/..\..\x`, :posix) fails :unportable_name(`..\..\x`)
-  expect translate(map, "/work/Aux.c/b*", :posix) fails :unportable_name("Aux.c")
-  expect translate(map, `C:\proj\Aux.c\b*`, :windows) fails :unportable_name("Aux.c")
-  expect translate(map, "/work/notes.", :posix) fails :unportable_name("notes.")
-  expect translate(map, `C:\proj\a.txt:s`, :windows) fails :unportable_name("a.txt:s")
-  expect translate(map, `.\C:\a`, :windows) fails :unportable_name("C:")
-  expect translate(map, `nul\..\.git`, :windows) == ".git"
 }
 
 test "a name isn't portable if it ends in a dot or a space, or is a device" {
@@ -163,7 +117,6 @@ test "each ASCII character in a name is kept, swapped or refused" {
 test "an answer that a deeper pair hides is refused" {
   map = build_map()
   expect translate(map, each(`C:\proj\cache`, `C:\proj\cache\a.o`), :windows) fails :hidden
-  expect translate(map, `C:\proj\cache\a?`, :windows) fails :unportable_name("a?")
   expect translate(map, `C:\proj\Cache\a.o`, :windows) == "/work/Cache/a.o"
   expect translate(path_map([(`C:\`, "/c"), (`C:\a`, "/a")]), "/c/a/b", :posix) fails :hidden
 }

@@ -1,3 +1,4 @@
+// How `translate` swaps the seven characters that Windows can't have with their stand-ins.
 import pathclean { PathMap, clean, confine, path_map, translate }
 
 fn logs_map() -> PathMap { path_map([(`C:\proj`, "/work"), (`D:\logs`, "/work/12:30")]) }
@@ -79,11 +80,4 @@ test "a POSIX name that already has a stand-in is refused, since it wouldn't com
   path = "{each("", "../", "/work/")}a:/b:{stand_in}/c{stand_in}"
   expect translate(logs_map(), path, :posix) fails :unportable_name(name) and name == "b:{stand_in}"
   expect translate(logs_map(), "{stand_in}/../a", :posix) == "a"
-}
-
-test "every other refusal comes before that one" {
-  map = path_map([(`C:\`, "/c"), (`C:\a`, "/a")])
-  expect translate(map, "/b/\u{f03a}", :posix) fails :no_pair
-  expect translate(map, each("\u{f03a}/b.", "/c/\u{f03a}/b."), :posix) fails :unportable_name("b.")
-  expect translate(map, "/c/a/\u{f03a}", :posix) fails :hidden
 }
