@@ -8,6 +8,23 @@ fn check(is_right: Bool, what: Str) {
   if not is_right { panic("wrong answer for {what}") }
 }
 
+fn check_many_steps() {
+  down = "a//./".repeat(depth)
+  up = "../".repeat(depth)
+  for (style, root, separator) in [(Style.posix, "/", "/"), (Style.windows, `C:\`, `\`)] {
+    deep = root + "a{separator}".repeat(depth)
+    check(clean(root + down + "b", style) == deep + "b", "clean")
+    check(join(deep, up + "b", style) == root + "b", "join")
+    check(relative(deep, root + "b", style) == "..{separator}".repeat(depth) + "b", "relative")
+    check(join(up, up, style) + separator == "..{separator}".repeat(2 * depth), "a long climb")
+    check(relative(deep + "a", deep + "b", style) == "..{separator}b", "a long common start")
+    check(confine(root, down + "b", style) == deep + "b", "confine")
+
+    escaped = confine(root, down + up + "..", style) catch Escape.above_root { continue }
+    panic("the path escaped to {escaped}")
+  }
+}
+
 fn check_long_names() {
   name = "com1" + " ".repeat(depth) + "é".repeat(depth) + ".".repeat(depth)
   check(confine("/", name, :posix) == "/" + name, "a long name")
@@ -73,24 +90,10 @@ fn check_many_pairs() {
 }
 
 fn main() {
+  check_many_steps()
   check_long_names()
   check_long_translations()
   check_long_swaps()
   check_long_message()
   check_many_pairs()
-
-  down = "a//./".repeat(depth)
-  up = "../".repeat(depth)
-  for (style, root, separator) in [(Style.posix, "/", "/"), (Style.windows, `C:\`, `\`)] {
-    deep = root + "a{separator}".repeat(depth)
-    check(clean(root + down + "b", style) == deep + "b", "clean")
-    check(join(deep, up + "b", style) == root + "b", "join")
-    check(relative(deep, root + "b", style) == "..{separator}".repeat(depth) + "b", "relative")
-    check(join(up, up, style) + separator == "..{separator}".repeat(2 * depth), "a long climb")
-    check(relative(deep + "a", deep + "b", style) == "..{separator}b", "a long common start")
-    check(confine(root, down + "b", style) == deep + "b", "confine")
-
-    escaped = confine(root, down + up + "..", style) catch Escape.above_root { continue }
-    panic("the path escaped to {escaped}")
-  }
 }
