@@ -24,9 +24,7 @@ pub spec fn with_backslashes(path: [u8]) -> [u8] {
   path.map(byte => if byte == '/' { '\\' } else { byte })
 }
 
-pub spec fn has_drive(path: [u8]) -> Bool {
-  path.size >= 2 and path[0].is_letter() and path[1] == ':'
-}
+spec fn has_drive(path: [u8]) -> Bool { path.size >= 2 and path[0].is_letter() and path[1] == ':' }
 
 spec fn on_volume(volume: [u8], rest: [u8], separator: u8) -> Reading {
   Reading { volume, is_anchored: rest.starts_with([separator]), parts: rest.parts(separator) }

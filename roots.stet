@@ -128,7 +128,7 @@ pub spec fn Volume.spelling(self) -> [u8] {
 }
 
 // Whether a root and the text after it say the same as a path does.
-pub spec fn is_split_of(path: Reading, root: Root, rest: [u8], style: Style) -> Bool {
+spec fn is_split_of(path: Reading, root: Root, rest: [u8], style: Style) -> Bool {
   root.volume.spelling() == path.volume
     and root.is_anchored == path.is_anchored
     and (rest.parts(style.separator) == path.parts or (rest == "" and path.parts == []))

@@ -171,7 +171,7 @@ spec fn are_absolute(folders: [CleanPath], style: Style) -> Bool {
   every folder in folders { folder.root.is_absolute(style) and folder.suits(style) }
 }
 
-internal spec fn PathMap.is_made_of(self, pairs: [(Text, Text)]) -> Bool {
+spec fn PathMap.is_made_of(self, pairs: [(Text, Text)]) -> Bool {
   are_folders_of(@windows.list, pairs, :windows) and are_folders_of(@posix.list, pairs, :posix)
 }
 

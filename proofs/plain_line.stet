@@ -1,6 +1,6 @@
 part of plain_line
 
-pub spec fn is_printable_ascii(text: [u8]) -> Bool {
+spec fn is_printable_ascii(text: [u8]) -> Bool {
   every byte in text { ' ' <= byte <= '~' }
 }
 

@@ -1,7 +1,7 @@
 part of roots
 
 // Whether `rest` is `steps`, perhaps after a separator or a "." that leads nowhere.
-pub spec fn is_padded(rest: [u8], steps: [u8], separator: u8) -> Bool {
+spec fn is_padded(rest: [u8], steps: [u8], separator: u8) -> Bool {
   rest == steps
     or rest == [separator] + steps
     or rest == ['.', separator] + steps

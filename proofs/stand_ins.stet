@@ -1,7 +1,7 @@
 part of stand_ins
 
 // An ASCII character is one byte, which is in no other character.
-pub proof fn codes_match_bytes(name: [u8]) {
+proof fn codes_match_bytes(name: [u8]) {
   require is_utf8(name)
   claim every byte in name { byte >= 128 or utf8_chars(name).has(Int(byte)) }
   claim every code in utf8_chars(name) { code >= 128 or (code >= 0 and name.has(u8(code))) }

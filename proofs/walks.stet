@@ -78,7 +78,7 @@ pub proof fn walk_route(base: [[u8]], target: [[u8]], common: Int, ups: [[u8]], 
 }
 
 // How many steps of `start` stay in place all the way through a walk.
-pub spec fn untouched(start: [[u8]], parts: [[u8]], is_anchored: Bool) -> Int {
+spec fn untouched(start: [[u8]], parts: [[u8]], is_anchored: Bool) -> Int {
   if parts.size == 0 { return start.size }
   min(
     untouched(start, parts[..parts.size - 1], is_anchored),

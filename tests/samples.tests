@@ -61,7 +61,7 @@ pub const starts: List<Text> = [
 ]
 
 // Random text seldom has the shape of a path, so it's mixed with pieces that do.
-pub type Piece = up | here | empty | listed(u8) | other(Text)
+type Piece = up | here | empty | listed(u8) | other(Text)
 pub data Sample { start: u8, pieces: List<(Piece, Bool)> }
 
 pub fn Sample.text(self) -> Text {
